@@ -1,0 +1,19 @@
+# Notes
+
+## Open questions
+SPEC.md is a short brief, so these were decided here. README.md has the rules that came of them.
+- **Where are the rods held?** All six are held behind one screen, as in the real theatre, with the
+  two sides' performers standing alternately. Opposite banks would be another game.
+- **Does a touch count as a crossing?** Yes. A rod has no thickness, but may not even graze another.
+- **What is a "planted row"?** The line of rice that a farmer leaves along a move. The score counts
+  squares, and there's no bonus for filling a row of the pond.
+
+## Rules that must always hold
+1. No two rods ever cross or touch while they're at rest.
+2. No rod crosses or touches another at any instant of a swing.
+3. Each square is planted at most once, and its rice never changes hands.
+4. The computer only makes moves that the same reach test would offer me in its place.
+5. The squares that are shown as reachable are exactly those that I can move to, and a swing is
+   never refused for a rod that isn't in its way.
+6. A move that's refused, or a line that isn't understood, costs me nothing.
+7. Every game ends, and nobody loses a turn while they have a move.
