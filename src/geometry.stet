@@ -17,6 +17,14 @@ pub const square_count = column_count * row_count
 pub const all_squares: List<Square> =
   List.filled_by(square_count, i => Square { column: i % column_count, row: i / column_count + 1 })
 
+pub fn column_letter(column: Column) -> Char { Char(u8('a' + column)) }
+
+pub fn Square.name(self) -> Text { "{column_letter(@column)}{@row}" }
+
+pub fn square_named(name: Str) -> Square? {
+  all_squares.first_where(square => square.name() == name)
+}
+
 // A number from 0 to 1. Its Ints have no limit, so it can be any fraction.
 pub spec data Fraction { top: Int, bottom: Int }
 

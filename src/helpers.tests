@@ -1,0 +1,30 @@
+import ./geometry { Square, square_named }
+import ./pond { Farmer, Move, Pond }
+
+pub fn at(name: Str) -> Square { square_named(name) else panic("there's no square {name}") }
+
+// Reads a move such as "2e3".
+pub fn move(text: Str) -> Move {
+  farmer =
+    Farmer.all.first_where(each => text.starts_with(each.label)) else panic("no farmer in {text}")
+  Move { farmer, to: at(text[1..]) }
+}
+
+// The pond after these moves, which needn't alternate between the sides.
+pub fn played(moves: Str) -> Pond {
+  var pond = Pond.new()
+  for word in moves.words() { pond.play(move(word)) }
+  pond
+}
+
+// The pond after some legal moves, each picked by one of the choices.
+pub fn wander(choices: [u8]) -> Pond {
+  var pond = Pond.new()
+  for choice in choices {
+    moves = pond.moves(:human) + pond.moves(:computer)
+    if moves.is_empty() { break }
+    pond.play(moves[Int(choice) % moves.size])
+  }
+
+  pond
+}

@@ -1,0 +1,162 @@
+// The rules of the game. Every move, whoever makes it, goes through `Pond.play`.
+import ./geometry {
+  Column, Rod, Square, all_squares, are_apart, column_count, never_touches, square_count,
+}
+
+pub const longest_move = 3
+
+// Moving first with a full-length move wins about nine games in ten between equal players.
+pub const longest_opening_move = 2
+
+pub type Side = human | computer
+
+pub fn Side.rival(self) -> Side {
+  if self == :human { :computer } else { :human }
+}
+
+// The sides stand alternately, so each one's places are the mirror image of the other's.
+pub table Farmer | side: Side | pivot: Column | label: Str {
+  one            | :human     | 0             | "1"
+  x              | :computer  | 2             | "X"
+  two            | :human     | 4             | "2"
+  y              | :computer  | 6             | "Y"
+  three          | :human     | 8             | "3"
+  z              | :computer  | 10            | "Z"
+}
+
+pub data Move { farmer: Farmer, to: Square }
+
+pub type Refusal = already_planted | not_straight | too_far(Int) | blocked_by(Farmer)
+
+pub type Pond { tips: [Square; 6], rice: [Side?; square_count], is_opening: Bool }
+  // No two rods cross or touch at rest.
+  claim every a: Farmer {
+    every b: Farmer {
+      if a != b { are_apart(rod_of(@tips, a), rod_of(@tips, b)) }
+    }
+  }
+
+fn rod_of(tips: [Square; 6], farmer: Farmer) -> Rod {
+  Rod { pivot: farmer.pivot, tip: tips[Int(farmer)] }
+}
+
+fn index_of(square: Square) -> Int { (square.row - 1) * column_count + square.column }
+
+// Each farmer starts in front of its pivot, on a square that it has planted.
+pub fn Pond.new() -> Pond {
+  var tips = [Square { column: 0, row: 1 }; 6]
+  var rice: [Side?; square_count] = [none; square_count]
+  for farmer in Farmer.all {
+    tips[Int(farmer)].column = farmer.pivot
+    rice[index_of(tips[Int(farmer)])] = farmer.side
+  }
+
+  Pond { tips, rice, is_opening: true }
+}
+
+pub fn Pond.rod(self, farmer: Farmer) -> Rod { rod_of(@tips, farmer) }
+
+pub fn Pond.planter(self, square: Square) -> Side? { @rice[index_of(square)] }
+
+pub fn Pond.score(self, side: Side) -> Int { @rice.count(planter => planter == side) }
+
+// The reach test. It doesn't know whose farmer it's asked about.
+pub fn Pond.refusal(self, move: Move) -> Refusal? {
+  claim if result is none { @planter(move.to) is none }
+  claim if result is none {
+    every other: Farmer {
+      if other != move.farmer { @rod(move.farmer).clears(move.to, @rod(other)) }
+    }
+  }
+
+  if @planter(move.to) is not none { return :already_planted }
+  rod = @rod(move.farmer)
+  across = (move.to.column - rod.tip.column).abs()
+  out = (move.to.row - rod.tip.row).abs()
+  if across != 0 and out != 0 and across != out { return :not_straight }
+  limit = if @is_opening { longest_opening_move } else { longest_move }
+  if max(across, out) > limit { return :too_far(limit) }
+
+  for other in Farmer.all {
+    if other != move.farmer and not rod.clears(move.to, @rod(other)) { return :blocked_by(other) }
+  }
+
+  none
+}
+
+pub fn Pond.can_reach(self, move: Move) -> Bool { @refusal(move) is none }
+
+// Glides the farmer to its square, and plants each bare square on the way.
+pub fn Pond.play(edit self, move: Move) {
+  claim succeeds == (old self).can_reach(move)
+  claim if fails { self == old self }
+
+  // No rod is touched during the swing, and only this farmer moves.
+  claim if succeeds { @rod(move.farmer).tip == move.to }
+  claim every other: Farmer {
+    if succeeds and other != move.farmer {
+      @rod(other) == (old self).rod(other)
+        and never_touches((old self).rod(move.farmer), move.to, @rod(other))
+    }
+  }
+
+  // No square is planted twice, and new rice belongs to the side that moved.
+  claim every square: Square {
+    @planter(square) == (old self).planter(square)
+      or ((old self).planter(square) is none and @planter(square) == move.farmer.side)
+  }
+
+  // Every move plants a square that was bare, so the game has to end.
+  claim if succeeds {
+    (old self).planter(move.to) is none and @planter(move.to) is not none
+  }
+
+  if @refusal(move) is some(reason) { fail reason }
+  plant_row(edit @rice, @rod(move.farmer).tip, move.to, move.farmer.side)
+  @tips[Int(move.farmer)] = move.to
+  @is_opening = false
+}
+
+fn plant_row(edit rice: [Side?; square_count], from: Square, to: Square, side: Side) {
+  claim every i in 0..square_count {
+    rice[i] == (old rice)[i] or ((old rice)[i] is none and rice[i] == side)
+  }
+
+  claim rice[index_of(to)] is not none
+
+  var at = from
+  loop {
+    if rice[index_of(at)] is none { rice[index_of(at)] = side }
+    if at == to { return }
+    at = Square {
+      column: at.column + (to.column - at.column).sign(),
+      row: at.row + (to.row - at.row).sign(),
+    }
+  }
+}
+
+pub fn Pond.reachable(self, farmer: Farmer) -> List<Square> {
+  claim every to: Square { result.has(to) == @can_reach(Move { farmer, to }) }
+
+  prove every to: Square { all_squares[index_of(to)] == to }
+  all_squares.filter(to => @can_reach(Move { farmer, to }))
+}
+
+pub fn Pond.moves(self, side: Side) -> List<Move> {
+  claim every move: Move {
+    result.has(move) == (move.farmer.side == side and @can_reach(move))
+  }
+
+  var moves = List<Move>()
+  for at, farmer in Farmer.all {
+    invariant every move: Move {
+      moves.has(move) == (Int(move.farmer) < at and move.farmer.side == side and @can_reach(move))
+    }
+
+    if farmer.side == side {
+      moves.append(@reachable(farmer).map(to => Move { farmer, to }))
+    }
+  }
+
+  moves
+}
