@@ -160,3 +160,17 @@ pub fn Pond.moves(self, side: Side) -> List<Move> {
 
   moves
 }
+
+pub type Standing =
+  | free
+  | pinned    // There's bare water within a move, but rods bar the way to all of it.
+  | stranded  // There's no bare water within a move, so this farmer is finished.
+
+pub fn Pond.standing(self, farmer: Farmer) -> Standing {
+  claim (result == :free) == any to: Square { @can_reach(Move { farmer, to }) }
+
+  prove every to: Square { all_squares[index_of(to)] == to }
+  if all_squares.any(to => @can_reach(Move { farmer, to })) { return :free }
+  is_barred = all_squares.any(to => @refusal(Move { farmer, to }) is some(:blocked_by(_)))
+  if is_barred { :pinned } else { :stranded }
+}

@@ -71,3 +71,15 @@ test "a farmer reaches the bare squares in eight directions that no rod bars" (
 
   expect Set.of(pond.reachable(farmer)) == expected
 }
+
+test "a rod pins a rival, and frees it by swinging away" {
+  var pond = played("Xb1 Xa2")
+  expect pond.standing(:one) == :pinned
+  pond.play(move("Xc4"))
+  expect pond.standing(:one) == :free
+}
+
+test "a farmer with only rice around it is stranded" {
+  pond = played("Xd1 Xb1 Xb2 Xd4 Xa4 Xa2")
+  expect pond.standing(:one) == :stranded
+}

@@ -1,0 +1,44 @@
+// Whose turn it is, and when the game is over.
+import ./pond { Move, Pond, Side }
+
+// `turn` is none once the game is over.
+pub type Game { pub readonly pond: Pond, pub readonly turn: Side? }
+  // Nobody is asked for a move that doesn't exist, and the game only ends when there are none.
+  claim if @turn is some(side) { has_move(@pond, side) }
+  claim if @turn is none {
+    not has_move(@pond, :human) and not has_move(@pond, :computer)
+  }
+
+pub type OutOfTurn {}
+
+pub spec fn has_move(pond: Pond, side: Side) -> Bool {
+  any move: Move { move.farmer.side == side and pond.can_reach(move) }
+}
+
+fn can_move(pond: Pond, side: Side) -> Bool {
+  claim result == has_move(pond, side)
+
+  pond.moves(side).first() is not none
+}
+
+// A side with no move is passed over.
+fn next_turn(pond: Pond, due: Side) -> Side? {
+  if can_move(pond, due) { due } else if can_move(pond, due.rival()) { due.rival() } else { none }
+}
+
+pub fn Game.new(first: Side) -> Game {
+  pond = Pond.new()
+  Game { pond, turn: next_turn(pond, first) }
+}
+
+pub fn Game.play(edit self, move: Move) {
+  claim succeeds == (old @turn == move.farmer.side and (old @pond).can_reach(move))
+  claim if fails { self == old self }
+  claim if succeeds and has_move(@pond, move.farmer.side.rival()) {
+    @turn == move.farmer.side.rival()
+  }
+
+  if @turn != move.farmer.side { fail OutOfTurn {} }
+  @pond.play(move)
+  @turn = next_turn(@pond, move.farmer.side.rival())
+}
