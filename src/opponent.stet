@@ -1,0 +1,88 @@
+// The computer player. It looks ahead by alpha-beta search, and values rice, room to move and pins.
+import random
+import ./pond { Farmer, Move, Pond, Side }
+
+// `depth` is how many moves ahead it looks, counting both sides' moves.
+pub table Level | depth: Int {
+  easy          | 1
+  normal        | 3
+  hard          | 6
+}
+
+const rice_value = 10
+const open_move_value = 3
+const pin_value = 15
+
+// Each square of a final lead outweighs anything that an unfinished game can be worth.
+const final_rice_value = 10_000
+const beyond_any_value = 100 * final_rice_value
+
+// Each move gets a random bonus that's worth less than one square of rice, so that games differ.
+const whim_limit = 8
+
+fn lead(pond: Pond, side: Side) -> Int { pond.score(side) - pond.score(side.rival()) }
+
+// How good the pond is for `side`, without looking ahead.
+fn appraise(pond: Pond, side: Side) -> Int {
+  var value = lead(pond, side) * rice_value, is_over = true
+  for farmer in Farmer.all {
+    room = pond.reachable(farmer).size
+    if room > 0 { is_over = false }
+    worth = if room == 0 and pond.standing(farmer) == :pinned {
+      -pin_value
+    } else {
+      room * open_move_value
+    }
+
+    value += if farmer.side == side { worth } else { -worth }
+  }
+
+  if is_over { lead(pond, side) * final_rice_value } else { value }
+}
+
+fn after(take pond: Pond, move: Move) -> Pond {
+  pond.play(move) catch _ { panic("the search only tries moves that the pond offered") }
+  pond
+}
+
+// The pond's value to `side`, whose move is due, if both play their best for `depth` moves.
+// A value outside `floor..ceiling` is reported as the bound that it passed.
+fn search(pond: Pond, side: Side, depth: Int, floor: Int, ceiling: Int) -> Int {
+  if depth == 0 { return appraise(pond, side).clamp(floor, ceiling) }
+  var outcomes = pond.moves(side).map(move => after(pond, move))
+  if outcomes.is_empty() {
+    is_over = pond.moves(side.rival()).is_empty()
+    return -search(pond, side.rival(), if is_over { 0 } else { depth }, -ceiling, -floor)
+  }
+
+  // Trying the greediest moves first lets more of the others be skipped.
+  outcomes.sort_by_int(outcome => -outcome.score(side))
+  var best = floor
+  for outcome in outcomes {
+    best = max(best, -search(outcome, side.rival(), depth - 1, -ceiling, -best))
+    if best == ceiling { break }
+  }
+
+  best
+}
+
+// Returns none if `side` has no move.
+pub fn choose(pond: Pond, side: Side, level: Level, edit rng: random.Rng) -> Move? {
+  claim if result is some(move) { move.farmer.side == side and pond.can_reach(move) }
+  claim if result is none {
+    every move: Move { not (move.farmer.side == side and pond.can_reach(move)) }
+  }
+
+  moves = pond.moves(side)
+  var chosen = try moves.first(), best = -beyond_any_value
+  for move in moves {
+    invariant moves.has(chosen)
+
+    whim = rng.below(whim_limit)
+    value = whim
+      - search(after(pond, move), side.rival(), level.depth - 1, -beyond_any_value, whim - best)
+    if value > best { (chosen, best) = (move, value) }
+  }
+
+  chosen
+}
