@@ -1,0 +1,67 @@
+// The sentences that tell the player what happened, and what they can do.
+import ./pond { Farmer, Move, Pond, Refusal, Side, Standing }
+
+fn name(farmer: Farmer) -> Text {
+  if farmer.side == :human { "Your {farmer.label}" } else { "The computer's {farmer.label}" }
+}
+
+table change_of_standing(before: Standing, after: Standing) -> Str? {
+  :free            | :pinned   => "is pinned!"
+  :pinned          | :free     => "is free again."
+  :free or :pinned | :stranded => "is stranded in the rice."
+  _                | _         => none
+}
+
+// Says what a move did, including whom it pinned or freed.
+pub fn describe_move(before: Pond, move: Move, after: Pond) -> List<Text> {
+  from = before.rod(move.farmer).tip
+  planted = after.score(move.farmer.side) - before.score(move.farmer.side)
+  var lines: List<Text> = [
+    "{name(move.farmer)} glides from {from.name()} to {move.to.name()}, and plants {planted.with_noun("square", "squares")}.",
+  ]
+  for farmer in Farmer.all {
+    if change_of_standing(before.standing(farmer), after.standing(farmer)) is some(change) {
+      lines.push("  {name(farmer)} {change}")
+    }
+  }
+
+  lines
+}
+
+pub fn describe_refusal(move: Move, reason: Refusal) -> Text {
+  why = match reason {
+    :already_planted => "it's already planted"
+    :not_straight => "farmers glide along a row, a column or a diagonal"
+    :too_far(limit) => "this move can be at most {limit} squares long"
+    :blocked_by(other) => "the rod of {other.label} is in the way"
+  }
+
+  "{move.farmer.label} can't move to {move.to.name()}: {why}."
+}
+
+// Lists where each of the human's farmers can go.
+pub fn describe_reach(pond: Pond) -> List<Text> {
+  Farmer.all.filter(farmer => farmer.side == :human).map(farmer => {
+    options = match pond.standing(farmer) {
+      :free => "can reach {pond.reachable(farmer).map(square => square.name()).sorted().join(" ")}"
+      :pinned => "is pinned"
+      :stranded => "is stranded"
+    }
+
+    "({farmer.label}) at {pond.rod(farmer).tip.name()} {options}"
+  })
+}
+
+pub fn describe_result(pond: Pond) -> Text {
+  yours = pond.score(:human)
+  its = pond.score(:computer)
+  verdict = if yours > its {
+    "You win, {yours} to {its}!"
+  } else if yours < its {
+    "The computer wins, {its} to {yours}."
+  } else {
+    "It's a draw, at {yours} each."
+  }
+
+  "Nobody can move, and the drums stop. {verdict}"
+}
