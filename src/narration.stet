@@ -28,6 +28,11 @@ pub fn describe_move(before: Pond, move: Move, after: Pond) -> List<Text> {
   lines
 }
 
+pub table describe_pass(stuck: Side) -> Str {
+  :human    => "You have no move, so the computer goes again."
+  :computer => "The computer has no move, so you go again."
+}
+
 pub fn describe_refusal(move: Move, reason: Refusal) -> Text {
   why = match reason {
     :already_planted => "it's already planted"

@@ -1,0 +1,17 @@
+Plant more of the pond than the computer does. Your farmers are (1), (2) and
+(3), and its are [X], [Y] and [Z]. Each is worked by a rod from the screen.
+
+On your turn, glide one farmer up to 3 squares along a row, a column or a
+diagonal, to a bare square. It plants every bare square on the way. The game's
+very first move can be at most 2 squares long.
+
+The rod swings with the farmer, and may never touch another rod, even one of
+yours. So lean a rod over a rival to fence it in. If rods bar all of a farmer's
+moves, it's pinned until one swings away. With no bare square to aim for, it's
+stranded for good. A side with no move is passed over, and the game ends when
+neither side has one.
+
+  2 e3    move farmer 2 to e3 (just e3 will do if only one farmer can reach it)
+  look    show the pond again
+  help    show these rules
+  quit    leave the game

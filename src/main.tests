@@ -1,0 +1,90 @@
+// These tests run the real main on a simulated machine.
+import server/scenarios { becomes_true, run_command, start_command }
+import ./geometry { all_squares }
+import ./helpers { at, played }
+
+fn with_tool(scene: fn()) { scenarios.run(main, autostart: false, scene) }
+
+// What the program prints for this input, when it exits cleanly.
+fn transcript(arguments: Str, input: [u8]) -> Text {
+  run = run_command("--seed 1 --level easy {arguments}", input: input)
+  expect run.exit_code == 0 and run.stderr == ""
+  run.stdout
+}
+
+fn replies(input: [u8]) -> List<Text> {
+  transcript("", input)
+    .split_text("Your move?\n")
+    .map(part => copy part)[1..]
+    .map(part => copy part)
+}
+
+const farewell = "You leave the rehearsal, with the game unfinished.\n"
+
+test "a move is answered by the computer's" with scenarios {
+  with_tool(() => {
+    expect replies("2 e3\n")[0]
+      .starts_with("Your 2 glides from e1 to e3, and plants 2 squares.\nThe computer's ")
+    expect replies("e3\n") == replies("2 e3\n")
+    expect transcript("--second", "").contains("quit.\nThe computer's ")
+  })
+}
+
+table Mistake | line: Str | reply: Str {
+  planted     | "2 e1"    | "2 can't move to e1: it's already planted."
+  crooked     | "2 f3"    | "2 can't move to f3: farmers glide along a row, a column or a diagonal."
+  far         | "2 e4"    | "2 can't move to e4: this move can be at most 2 squares long."
+  rival       | "x c2"    | "X is the computer's farmer. Yours are 1, 2 and 3."
+  ambiguous   | "c3"      | "Which farmer? Type 1 c3 or 2 c3."
+  nobody      | "f6"      | "None of your farmers can reach f6."
+  nonsense    | "2 e9"    | "Type a farmer and a square, as in 2 e3, or else look, help or quit."
+}
+
+test "a mistake is explained, and costs nothing" with scenarios {
+  mistake = each(Mistake.all)
+  with_tool(() => {
+    expect replies("{mistake.line}\n2 e3\n") == ["{mistake.reply}\n"] + replies("2 e3\n")
+  })
+}
+
+test "a blocked move names the rod in its way" {
+  expect human_move(played("1a3 Xc4"), :one, at("d3")) fails Objection {
+    message: "1 can't move to d3: the rod of X is in the way.",
+  }
+}
+
+test "help, look, quit and the end of input" with scenarios {
+  with_tool(() => {
+    expect replies("") == [farewell]
+    expect replies("quit\n2 e3\n") == [farewell]
+    expect replies("help\n") == ["{help}\n", farewell]
+    expect transcript("", "look\n").count("the screen") == 2
+    expect replies([0xff, 0x1b, 0, '\r', '\n']) == ["{how_to_move}\n", farewell]
+    expect run_command("--level unfair").exit_code == 2
+  })
+}
+
+test "typing every move over and over plays a game to its end" with scenarios {
+  round =
+    ["1", "2", "3"].map(label => all_squares.map(to => "{label}{to.name()}\n").join("")).join("")
+  with_tool(() => {
+    output = transcript(each("", "--second"), round.repeat(30))
+    expect output.lines().last()?.starts_with("Nobody can move, and the drums stop.") == true
+  })
+}
+
+test "it answers as it goes, in color only on a terminal that wants it" with scenarios {
+  with_tool(() => {
+    process = start_command("--level easy", has_terminal: true)
+    expect becomes_true(1s, () => process.stdout().contains("Your move?"))
+    expect process.stdout().contains("\u{1b}[")
+    process.type_text("quit\r")
+    expect process.wait_for_exit(1s) == 0
+
+    plain = start_command(each("NO_COLOR=1", "TERM=dumb"), has_terminal: true)
+    plain.type_text("quit\r")
+    expect plain.wait_for_exit(1s) == 0
+    expect not plain.stdout().contains("\u{1b}")
+    expect not transcript("", "").contains("\u{1b}")
+  })
+}
