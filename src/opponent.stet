@@ -2,7 +2,7 @@
 import random
 import ./pond { Farmer, Move, Pond, Side }
 
-// `depth` is how many moves ahead it looks, counting both sides' moves.
+// `depth` is how many moves ahead it looks, counting both sides' moves and passes.
 pub table Level | depth: Int {
   easy          | 1
   normal        | 3
@@ -50,9 +50,11 @@ fn after(take pond: Pond, move: Move) -> Pond {
 fn search(pond: Pond, side: Side, depth: Int, floor: Int, ceiling: Int) -> Int {
   if depth == 0 { return appraise(pond, side).clamp(floor, ceiling) }
   var outcomes = pond.moves(side).map(move => after(pond, move))
+
+  // A pass uses up depth too. Otherwise a stuck side would leave its rival a run of moves in which
+  // nothing can be skipped, and the search could take minutes.
   if outcomes.is_empty() {
-    is_over = pond.moves(side.rival()).is_empty()
-    return -search(pond, side.rival(), if is_over { 0 } else { depth }, -ceiling, -floor)
+    return -search(pond, side.rival(), depth - 1, -ceiling, -floor)
   }
 
   // Trying the greediest moves first lets more of the others be skipped.

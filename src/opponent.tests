@@ -8,7 +8,7 @@ fn plain_search(pond: Pond, side: Side, depth: Int) -> Int {
   }
 
   values = pond.moves(side).map(next => -plain_search(after(pond, next), side.rival(), depth - 1))
-  values.max() else -plain_search(pond, side.rival(), depth)
+  values.max() else -plain_search(pond, side.rival(), depth - 1)
 }
 
 fn value_of(pond: Pond, next: Move, depth: Int) -> Int {
