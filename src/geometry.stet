@@ -110,7 +110,7 @@ fn separates(heading: Heading, rod: Rod, to: Square, other: Rod) -> Bool {
 
 fn Rod.heading(self) -> Heading { Heading { x: @tip.column - @pivot, y: @tip.row } }
 
-// Can `rod`'s puppet glide straight to `to` without the rod touching `other`?
+// Can this rod's puppet glide straight to `to` without the rod touching `other`?
 //
 // The swing sweeps a triangle. If that misses the other rod, then some line runs between the two
 // that's parallel to the other rod or to a side of the triangle, so only four headings need trying.

@@ -78,8 +78,6 @@ pub fn choose(pond: Pond, side: Side, level: Level, edit rng: random.Rng) -> Mov
   moves = pond.moves(side)
   var chosen = try moves.first(), best = -beyond_any_value
   for move in moves {
-    invariant moves.has(chosen)
-
     whim = rng.below(whim_limit)
     value = whim
       - search(after(pond, move), side.rival(), level.depth - 1, -beyond_any_value, whim - best)

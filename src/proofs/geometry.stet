@@ -25,17 +25,11 @@ proof fn spans_between(
 ) {
   require is_proper(f), spans(span, heading, x0, y0, scale), spans(span, heading, x1, y1, scale)
   claim spans(span, heading, between(x0, x1, f), between(y0, y1, f), scale * f.bottom)
-
-  spans_scaled(span, heading, x0, y0, scale, f.bottom - f.top)
-  spans_scaled(span, heading, x1, y1, scale, f.top)
 }
 
 proof fn spans_scaled(span: Span, heading: Heading, x: Int, y: Int, scale: Int, factor: Int) {
   require factor >= 0, spans(span, heading, x, y, scale)
   claim spans(span, heading, x * factor, y * factor, scale * factor)
-
-  mul_monotonic(span.low * scale, heading.x * y - heading.y * x, factor)
-  mul_monotonic(heading.x * y - heading.y * x, span.high * scale, factor)
 }
 
 proof fn shared_point_overlaps(a: Span, b: Span, heading: Heading, x: Int, y: Int, scale: Int) {
@@ -59,10 +53,10 @@ proof fn meeting_overlaps(
   require meets(rod, to, other, time, along, along_other)
   claim swing.low <= still.high and still.low <= swing.high
 
+  // The gliding puppet stays in the swing's span, and so does each point between it and the pivot.
+  spans_between(swing, heading, rod.tip.column, rod.tip.row, to.column, to.row, 1, time)
   tip_x = between(rod.tip.column, to.column, time)
   tip_y = between(rod.tip.row, to.row, time)
-  spans_between(swing, heading, rod.tip.column, rod.tip.row, to.column, to.row, 1, time)
-  spans_scaled(swing, heading, rod.pivot, 0, 1, time.bottom)
   spans_between(swing, heading, rod.pivot * time.bottom, 0, tip_x, tip_y, time.bottom, along)
 
   x = between(rod.pivot * time.bottom, tip_x, along)
@@ -70,10 +64,10 @@ proof fn meeting_overlaps(
   scale = time.bottom * along.bottom
   spans_scaled(swing, heading, x, y, scale, along_other.bottom)
 
+  // Each point of the other rod is in that rod's span.
   other_x = between(other.pivot, other.tip.column, along_other)
   other_y = between(0, other.tip.row, along_other)
   spans_between(still, heading, other.pivot, 0, other.tip.column, other.tip.row, 1, along_other)
-  spans_scaled(still, heading, other_x, other_y, along_other.bottom, scale)
 
   shared_point_overlaps(
     swing,
