@@ -118,3 +118,19 @@ proof fn ends_apart(rod: Rod, to: Square, other: Rod) {
     }
   }
 }
+
+// The definitions aren't empty: they notice a cross at rest, and a touch that's only in mid-swing.
+pub proof fn touches_are_noticed() {
+  spec half = Fraction { top: 1, bottom: 2 }
+  spec whole = Fraction { top: 1, bottom: 1 }
+  spec left = Rod { pivot: 2, tip: Square { column: 4, row: 2 } }
+  spec right = Rod { pivot: 4, tip: Square { column: 2, row: 2 } }
+  spec swinging = Rod { pivot: 2, tip: Square { column: 3, row: 1 } }
+  spec upright = Rod { pivot: 4, tip: Square { column: 4, row: 3 } }
+  spec to = Square { column: 5, row: 5 }
+  claim not are_apart(left, right)
+  claim not never_touches(swinging, to, upright)
+
+  prove meets_at_rest(left, right, half, half)
+  prove meets(swinging, to, upright, half, whole, whole)
+}
