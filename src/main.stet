@@ -7,7 +7,7 @@ import ./geometry { Square }
 import ./narration
 import ./opponent { Level }
 import ./picture
-import ./pond { Farmer, Move, Pond, Refusal }
+import ./pond { Farmer, Move, Pond, Side }
 
 // Rods Beneath the Pond: a rice-planting contest for water puppets.
 data Options {
@@ -99,7 +99,7 @@ fn ask_for_move(pond: Pond, edit input: io.Reader, has_color: Bool) -> Move? {
 fn play(options: Options, has_color: Bool) {
   var game = Game.new(if options.second { :computer } else { :human })
   var rng = random.new(options.seed else Random.below(Int.max_value()))
-  var input = io.stdin()
+  var input = io.stdin(), last_side: Side? = none
   while game.turn is some(side) {
     move = match side {
       :human => ask_for_move(game.pond, edit input, has_color) else {
@@ -113,7 +113,11 @@ fn play(options: Options, has_color: Bool) {
     before = copy game.pond
     game.play(move) catch _ { panic("both players' moves have passed the reach test") }
     print_all(narration.describe_move(before, move, game.pond))
-    if game.turn == side { Console.print(narration.describe_pass(side.rival())) }
+    if game.turn == side and last_side != side {
+      Console.print(narration.describe_pass(side.rival()))
+    }
+
+    last_side = side
   }
 
   show_pond(game.pond, has_color)

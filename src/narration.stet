@@ -29,8 +29,8 @@ pub fn describe_move(before: Pond, move: Move, after: Pond) -> List<Text> {
 }
 
 pub table describe_pass(stuck: Side) -> Str {
-  :human    => "You have no move, so the computer goes again."
-  :computer => "The computer has no move, so you go again."
+  :human    => "You have no move, so the computer plays on until you do."
+  :computer => "The computer has no move, so you play on until it does."
 }
 
 pub fn describe_refusal(move: Move, reason: Refusal) -> Text {

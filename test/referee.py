@@ -10,6 +10,7 @@ import re
 import subprocess
 import time
 from fractions import Fraction
+from itertools import groupby
 
 PROGRAM = os.environ["PROGRAM"]
 PIVOTS = dict(zip("1X2Y3Z", range(0, 11, 2)))
@@ -78,14 +79,18 @@ def play_game(level, seed):
     process = subprocess.Popen(
         [PROGRAM, *arguments], stdin=subprocess.PIPE, stdout=subprocess.PIPE, encoding="utf-8")
     asked, longest_wait, sent = time.monotonic(), 0, None
+    movers, notices = [], []
     for line in process.stdout:
         if told := re.search(r"(\w) glides from (\w\d) to (\w\d), and plants (\d)", line):
             farmer, start, to, count = told.groups()
             assert farmer in due and start == name(referee.tips[farmer]), line
             assert due == COMPUTER or (farmer, to) == sent, line
             assert referee.play(farmer, to) == int(count), line
+            movers.append(due)
             rival = HUMAN if due == COMPUTER else COMPUTER
             due = rival if referee.moves(rival) else due
+        elif "no move" in line:
+            notices.append(COMPUTER if line.startswith("You have") else HUMAN)
         elif offered := re.match(r"\((\d)\) at \w\d (?:can reach (.*)|is \w+)", line):
             assert (offered[2] or "").split() == sorted(referee.paths(offered[1])), line
         elif line == "Your move?\n":
@@ -97,6 +102,8 @@ def play_game(level, seed):
 
     assert process.wait() == 0
     assert not referee.moves(HUMAN + COMPUTER)
+    # Each run of moves by one side is announced once.
+    assert notices == [side for side, run in groupby(movers) if len(list(run)) > 1]
     yours, its = referee.score(HUMAN), referee.score(COMPUTER)
     verdict = (f"You win, {yours} to {its}!" if yours > its
                else f"The computer wins, {its} to {yours}." if yours < its
