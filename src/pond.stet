@@ -60,13 +60,44 @@ pub fn Pond.planter(self, square: Square) -> Side? { @rice[index_of(square)] }
 
 pub fn Pond.score(self, side: Side) -> Int { @rice.count(planter => planter == side) }
 
+// README.md's limits, written out so that the claims don't take them from the code that they judge.
+spec fn allowed_steps(pond: Pond) -> Int {
+  if pond.is_opening { 2 } else { 3 }
+}
+
+// `to` is at most `limit` steps from `from`, along a row, a column or a diagonal.
+spec fn is_glide(from: Square, to: Square, limit: Int) -> Bool {
+  across = to.column - from.column
+  out = to.row - from.row
+  (across == 0 or out == 0 or across == out or across == -out)
+    and -limit <= across <= limit
+    and -limit <= out <= limit
+}
+
+// The square is bare and within a move, so only a rod could keep the farmer from it.
+spec fn is_bare_and_near(pond: Pond, move: Move) -> Bool {
+  pond.planter(move.to) is none
+    and is_glide(pond.rod(move.farmer).tip, move.to, allowed_steps(pond))
+}
+
+// The rod of `other`, whichever side it's on, is in the way of the swing.
+spec fn bars(pond: Pond, other: Farmer, move: Move) -> Bool {
+  other != move.farmer and not pond.rod(move.farmer).clears(move.to, pond.rod(other))
+}
+
 // The reach test. It doesn't know whose farmer it's asked about.
 pub fn Pond.refusal(self, move: Move) -> Refusal? {
-  claim if result is none { @planter(move.to) is none }
-  claim if result is none {
-    every other: Farmer {
-      if other != move.farmer { @rod(move.farmer).clears(move.to, @rod(other)) }
-    }
+  claim (result is none)
+    == (is_bare_and_near(self, move) and every other: Farmer { not bars(self, other, move) })
+
+  // The reason that it gives is true.
+  spec from = @rod(move.farmer).tip
+  claim match result {
+    some(:already_planted) => @planter(move.to) is not none
+    some(:not_straight) => not is_glide(from, move.to, column_count)
+    some(:too_far(steps)) => steps == allowed_steps(self) and not is_glide(from, move.to, steps)
+    some(:blocked_by(blocker)) => is_bare_and_near(self, move) and bars(self, blocker, move)
+    none => true
   }
 
   if @planter(move.to) is not none { return :already_planted }
