@@ -117,10 +117,37 @@ pub fn Pond.refusal(self, move: Move) -> Refusal? {
 
 pub fn Pond.can_reach(self, move: Move) -> Bool { @refusal(move) is none }
 
+// A glide from `from` to `to` passes over `square`, or starts or ends there.
+spec fn is_on_the_way(square: Square, from: Square, to: Square) -> Bool {
+  is_between = min(from.column, to.column) <= square.column <= max(from.column, to.column)
+    and min(from.row, to.row) <= square.row <= max(from.row, to.row)
+  is_diagonal = from.column != to.column and from.row != to.row
+  is_between
+    and (not is_diagonal or (square.column - from.column).abs() == (square.row - from.row).abs())
+}
+
+// All that the move does to the pond. It fixes every field of `after`.
+pub spec fn is_outcome(before: Pond, move: Move, after: Pond) -> Bool {
+  rod = before.rod(move.farmer)
+  not after.is_opening
+    and after.rod(move.farmer) == Rod { pivot: rod.pivot, tip: move.to }
+    and (every other: Farmer {
+      other == move.farmer or after.rod(other) == before.rod(other)
+    })
+    and every square: Square {
+      if before.planter(square) is none and is_on_the_way(square, rod.tip, move.to) {
+        after.planter(square) == move.farmer.side
+      } else {
+        after.planter(square) == before.planter(square)
+      }
+    }
+}
+
 // Glides the farmer to its square, and plants each bare square on the way.
 pub fn Pond.play(edit self, move: Move) {
   claim succeeds == (old self).can_reach(move)
   claim if fails { self == old self }
+  claim if succeeds { is_outcome(old self, move, self) }
 
   // No rod is touched during the swing, and only this farmer moves.
   claim if succeeds { @rod(move.farmer).tip == move.to }
@@ -149,14 +176,25 @@ pub fn Pond.play(edit self, move: Move) {
 }
 
 fn plant_row(edit rice: [Side?; square_count], from: Square, to: Square, side: Side) {
-  claim every i in 0..square_count {
-    rice[i] == (old rice)[i] or ((old rice)[i] is none and rice[i] == side)
+  proved require is_glide(from, to, longest_move)
+  claim terminates
+  claim every square: Square {
+    was = (old rice)[index_of(square)]
+    rice[index_of(square)]
+      == if was is none and is_on_the_way(square, from, to) { side } else { was }
   }
-
-  claim rice[index_of(to)] is not none
 
   var at = from
   loop {
+    invariant is_on_the_way(at, from, to)
+    invariant every square: Square {
+      was = (old rice)[index_of(square)]
+      is_passed = square != at and is_on_the_way(square, from, at)
+      rice[index_of(square)] == if was is none and is_passed { side } else { was }
+    }
+
+    decreases (to.column - at.column).abs() + (to.row - at.row).abs()
+
     if rice[index_of(at)] is none { rice[index_of(at)] = side }
     if at == to { return }
     at = Square {
