@@ -1,5 +1,6 @@
 // Whose turn it is, and when the game is over.
-import ./pond { Move, Pond, Side }
+import ./geometry { Square, never_touches }
+import ./pond { Farmer, Move, Pond, Side, is_outcome }
 
 // `turn` is none once the game is over.
 pub type Game { pub readonly pond: Pond, pub readonly turn: Side? }
@@ -8,6 +9,15 @@ pub type Game { pub readonly pond: Pond, pub readonly turn: Side? }
   claim if @turn is none {
     not has_move(@pond, :human) and not has_move(@pond, :computer)
   }
+
+  // Rice is never replanted, taken over or cleared, by `play` or by any method that's added later.
+  claim every method { keeps_rice(old @pond, @pond) }
+
+spec fn keeps_rice(before: Pond, after: Pond) -> Bool {
+  every square: Square {
+    before.planter(square) is none or after.planter(square) == before.planter(square)
+  }
+}
 
 pub type OutOfTurn {}
 
@@ -27,13 +37,28 @@ fn next_turn(pond: Pond, due: Side) -> Side? {
 }
 
 pub fn Game.new(first: Side) -> Game {
+  claim result.pond == Pond.new() and result.turn == first
+
   pond = Pond.new()
+
+  // Each side has a move, which is to step straight out.
+  prove pond.can_reach(Move { farmer: :one, to: Square { column: 0, row: 2 } })
+  prove pond.can_reach(Move { farmer: :x, to: Square { column: 2, row: 2 } })
   Game { pond, turn: next_turn(pond, first) }
 }
 
 pub fn Game.play(edit self, move: Move) {
   claim succeeds == (old @turn == move.farmer.side and (old @pond).can_reach(move))
   claim if fails { self == old self }
+
+  // The pond is changed by this one move, and by nothing else.
+  claim if succeeds { is_outcome(old @pond, move, @pond) }
+  claim every other: Farmer {
+    if succeeds and other != move.farmer {
+      never_touches((old @pond).rod(move.farmer), move.to, @pond.rod(other))
+    }
+  }
+
   claim if succeeds and has_move(@pond, move.farmer.side.rival()) {
     @turn == move.farmer.side.rival()
   }

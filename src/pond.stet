@@ -44,6 +44,17 @@ fn index_of(square: Square) -> Int { (square.row - 1) * column_count + square.co
 
 // Each farmer starts in front of its pivot, on a square that it has planted.
 pub fn Pond.new() -> Pond {
+  claim every farmer: Farmer {
+    result.rod(farmer).tip == Square { column: farmer.pivot, row: 1 }
+      and result.planter(result.rod(farmer).tip) == farmer.side
+  }
+
+  claim every square: Square {
+    result.planter(square) is none or any farmer: Farmer { result.rod(farmer).tip == square }
+  }
+
+  claim result.is_opening
+
   var tips = [Square { column: 0, row: 1 }; 6]
   var rice: [Side?; square_count] = [none; square_count]
   for farmer in Farmer.all {
