@@ -1,6 +1,6 @@
 // Whose turn it is, and when the game is over.
 import ./geometry { Square, never_touches }
-import ./pond { Farmer, Move, Pond, Side, is_outcome }
+import ./pond { Farmer, Move, Pond, Side, is_outcome, keeps_stranded, stranded_for_good }
 
 // `turn` is none once the game is over.
 pub type Game { pub readonly pond: Pond, pub readonly turn: Side? }
@@ -12,6 +12,9 @@ pub type Game { pub readonly pond: Pond, pub readonly turn: Side? }
 
   // Rice is never replanted, taken over or cleared, by `play` or by any method that's added later.
   claim every method { keeps_rice(old @pond, @pond) }
+
+  // A farmer that's called stranded is so for good, and stays where it is.
+  claim every method { keeps_stranded(old @pond, @pond) }
 
 spec fn keeps_rice(before: Pond, after: Pond) -> Bool {
   every square: Square {
@@ -65,5 +68,6 @@ pub fn Game.play(edit self, move: Move) {
 
   if @turn != move.farmer.side { fail OutOfTurn {} }
   @pond.play(move)
+  proof stranded_for_good(old @pond, move, @pond)
   @turn = next_turn(@pond, move.farmer.side.rival())
 }

@@ -36,6 +36,13 @@ pub type Pond { tips: [Square; 6], rice: [Side?; square_count], is_opening: Bool
     }
   }
 
+  // The short opening move only applies while everyone is in the front row, with bare water ahead.
+  // Otherwise a farmer could be stranded by that limit, and come back when it's lifted.
+  claim if @is_opening {
+    (every farmer: Farmer { rod_of(@tips, farmer).tip.row == 1 })
+      and every square: Square { square.row == 1 or @rice[index_of(square)] is none }
+  }
+
 fn rod_of(tips: [Square; 6], farmer: Farmer) -> Rod {
   Rod { pivot: farmer.pivot, tip: tips[Int(farmer)] }
 }
@@ -246,11 +253,39 @@ pub type Standing =
   | pinned    // There's bare water within a move, but rods bar the way to all of it.
   | stranded  // There's no bare water within a move, so this farmer is finished.
 
+spec fn is_stranded(pond: Pond, farmer: Farmer) -> Bool {
+  every to: Square { not is_bare_and_near(pond, Move { farmer, to }) }
+}
+
 pub fn Pond.standing(self, farmer: Farmer) -> Standing {
   claim (result == :free) == any to: Square { @can_reach(Move { farmer, to }) }
+  claim (result == :stranded) == is_stranded(self, farmer)
 
   prove every to: Square { all_squares[index_of(to)] == to }
   if all_squares.any(to => @can_reach(Move { farmer, to })) { return :free }
   is_barred = all_squares.any(to => @refusal(Move { farmer, to }) is some(:blocked_by(_)))
   if is_barred { :pinned } else { :stranded }
+}
+
+pub spec fn keeps_stranded(before: Pond, after: Pond) -> Bool {
+  every farmer: Farmer {
+    if before.standing(farmer) == :stranded {
+      after.standing(farmer) == :stranded and after.rod(farmer) == before.rod(farmer)
+    }
+  }
+}
+
+pub proof fn stranded_for_good(before: Pond, move: Move, after: Pond) {
+  require before.can_reach(move), is_outcome(before, move, after)
+  claim keeps_stranded(before, after)
+
+  prove every farmer: Farmer {
+    if is_stranded(before, farmer) { farmer != move.farmer and is_stranded(after, farmer) }
+  } by {
+    // It isn't the opening, where the square straight ahead is bare, so the limit doesn't change.
+    ahead = Square { column: before.rod(farmer).tip.column, row: 2 }
+    prove not is_bare_and_near(before, Move { farmer, to: ahead })
+    prove not before.is_opening
+    prove not is_bare_and_near(before, Move { farmer, to: move.to })
+  }
 }

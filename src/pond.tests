@@ -83,3 +83,13 @@ test "a farmer with only rice around it is stranded" {
   pond = played("Xd1 Xb1 Xb2 Xd4 Xa4 Xa2")
   expect pond.standing(:one) == :stranded
 }
+
+test "a farmer that only its own side's rods bar is pinned, and not stranded" {
+  var pond = played("3j1 Yg2 Yj2 2h4 Xe3 Yk3 2i3 Zk2")
+  refusals = all_squares.filter_map(to => pond.refusal(Move { farmer: :z, to }))
+  expect refusals.has(:blocked_by(:y))
+  expect not refusals.any(reason => reason is :blocked_by(:one | :two | :three))
+  expect pond.standing(:z) == :pinned
+  pond.play(move("Yj3"))
+  expect pond.standing(:z) == :free
+}
