@@ -12,8 +12,20 @@ table change_of_standing(before: Standing, after: Standing) -> Str? {
   _                | _         => none
 }
 
+fn news_line(farmer: Farmer, change: Str) -> Text { "  {name(farmer)} {change}" }
+
 // Says what a move did, including whom it pinned or freed.
 pub fn describe_move(before: Pond, move: Move, after: Pond) -> List<Text> {
+  // Whichever side a farmer is on, a change in its standing gets a line. One that was stranded
+  // can't change.
+  claim every farmer: Farmer {
+    was = before.standing(farmer)
+    now = after.standing(farmer)
+    if was != now and was != :stranded {
+      change_of_standing(was, now) is some(change) and result.has(news_line(farmer, change))
+    }
+  }
+
   from = before.rod(move.farmer).tip
   planted = after.score(move.farmer.side) - before.score(move.farmer.side)
   var lines: List<Text> = [
@@ -21,7 +33,7 @@ pub fn describe_move(before: Pond, move: Move, after: Pond) -> List<Text> {
   ]
   for farmer in Farmer.all {
     if change_of_standing(before.standing(farmer), after.standing(farmer)) is some(change) {
-      lines.push("  {name(farmer)} {change}")
+      lines.push(news_line(farmer, change))
     }
   }
 

@@ -12,6 +12,50 @@ test "a move is told with whom it pins, frees or strands" {
   expect narrate("Xd1 Xb1 Xb2 Xd4 Xa4", "Xa2")[1..] == ["  Your 1 is stranded in the rice."]
 }
 
+test "the computer's farmers are announced as the player's are" {
+  expect narrate("3j2", "3k2")[1..] == ["  The computer's Z is pinned!"]
+  expect narrate("3j2 3k2", "3k5")[1..] == ["  The computer's Z is free again."]
+  expect narrate("3i3 Xf4 3i6 3k4 3k5 3h2 3h5 Zk3 Xh6 3j3", "Xk6")[1..]
+    == ["  The computer's X is stranded in the rice."]
+}
+
+test "a pinned farmer is announced again when its last bare square is planted" {
+  yours = "3g3 3d3 3c4 3c5 3a5 3b4 3d6 3a6"
+  expect played(yours).standing(:three) == :pinned
+  expect narrate(yours, "1a4")[1..] == ["  Your 3 is stranded in the rice."]
+
+  its = "1b1 2f1 2f3 1e4 1f4 1d2 2e2 1a5 2d1 1a4 1c4 1d4 1b2"
+  expect played(its).standing(:x) == :pinned
+  expect narrate(its, "1a3")[1..] == ["  The computer's X is stranded in the rice."]
+}
+
+test "one move can change the standing of farmers on both sides" {
+  expect narrate("3j1 Yg2 Yj2 2h4 Xe3 Yk3 2i3", "Zk2")[1..]
+    == ["  Your 3 is pinned!", "  The computer's Z is pinned!"]
+}
+
+test "in a whole game, each change of standing is told once, and nothing else is" (
+  choices: [u8; 60],
+) {
+  var pond = Pond.new()
+  for choice in choices {
+    moves = pond.moves(:human) + pond.moves(:computer)
+    if moves.is_empty() { break }
+    before = copy pond
+    next = moves[Int(choice) % moves.size]
+    pond.play(next)
+    changed = Farmer.all.filter(farmer => pond.standing(farmer) != before.standing(farmer))
+    expect describe_move(before, next, pond)[1..] == changed.map(farmer => {
+      owner = if farmer is :one | :two | :three { "Your" } else { "The computer's" }
+      match pond.standing(farmer) {
+        :free => "  {owner} {farmer.label} is free again."
+        :pinned => "  {owner} {farmer.label} is pinned!"
+        :stranded => "  {owner} {farmer.label} is stranded in the rice."
+      }
+    })
+  }
+}
+
 test "the reach of each of the human's farmers" {
   expect describe_reach(Pond.new()) == [
     "(1) at a1 can reach a2 a3 b1 b2 c3",
