@@ -18,6 +18,11 @@ data Options {
 
 Options is cli.Cli { level as "--level", seed as "--seed N" }
 
+// The computer plays at the level that the command line asks for.
+claim before opponent.choose(_, _, level, _) {
+  any cli.read<Options>(_, _, _, _, _) returned options { level == options.level }
+}
+
 const help: Str = embed "help.txt"
 const how_to_move = "Type a farmer and a square, as in 2 e3, or else look, help or quit."
 

@@ -53,6 +53,53 @@ test "a blocked move names the rod in its way" {
   }
 }
 
+fn moves_told(output: Str) -> List<Text> {
+  output.lines().filter(line => line.contains(" glides ")).map(line => copy line)
+}
+
+// How the computer's reply to the opening is told, worked out without main.
+fn reply_to(opening: Str, level: Level, seed: Int) -> Text {
+  var pond = played(opening), rng = random.new(seed)
+  reply = opponent.choose(pond, :computer, level, edit rng) else panic("it has a move")
+  pond.play(reply)
+  narration.describe_move(played(opening), reply, pond)[0]
+}
+
+test "each level is played when it's asked for, and normal is the default" with scenarios {
+  set_time_limit(120s)
+  seed = 1
+  [easy, normal, hard] =
+    Level.all.map(level => reply_to("1c3", level, seed)) else panic("three levels")
+
+  // Each level has its own reply to this opening, so one can't pass for another.
+  expect easy != normal and normal != hard and hard != easy
+  with_tool(() => {
+    for (option, reply) in [
+      ("--level easy", easy),
+      ("--level normal", normal),
+      ("--level hard", hard),
+      ("", normal),
+    ] {
+      expect moves_told(run_command("--seed {seed} {option}", input: "1 c3\n").stdout)[1] == reply
+    }
+  })
+}
+
+// Several replies to this opening are nearly equal.
+test "a seed repeats a game, and games differ with other seeds or none" with scenarios {
+  with_tool(() => {
+    var seeded = Set<Text>(), unseeded = Set<Text>()
+    for seed in -5..5 {
+      output = run_command("--level easy --seed {seed}", input: "2 e3\n").stdout
+      expect moves_told(output)[1] == reply_to("2e3", :easy, seed)
+      seeded.add(output)
+      unseeded.add(run_command("--level easy", input: "2 e3\n").stdout)
+    }
+
+    expect seeded.size > 1 and unseeded.size > 1
+  })
+}
+
 test "help, look, quit and the end of input" with scenarios {
   with_tool(() => {
     expect replies("") == [farewell]

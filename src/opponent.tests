@@ -17,17 +17,42 @@ fn value_of(pond: Pond, next: Move, depth: Int) -> Int {
 
 type Length = Int where 0 <= it <= 45
 
+fn expect_near_best(pond: Pond, side: Side, level: Level, depth: Int, edit rng: random.Rng) {
+  best = pond.moves(side).map(next => value_of(pond, next, depth)).max()
+  chosen = choose(pond, side, level, edit rng)
+  expect (chosen is none) == (best is none)
+  if chosen is some(next) and best is some(most) {
+    expect value_of(pond, next, depth) > most - whim_limit
+  }
+}
+
 test "the choice is within a whim of plain minimax's best" (length: Length, seed: u8, side: Side) {
   set_time_limit(120s)
   var rng = random.new(seed)
-  pond = wander(rng.bytes(length))
-  best = pond.moves(side).map(next => value_of(pond, next, 3)).max()
-  chosen = choose(pond, side, :normal, edit rng)
-  expect (chosen is none) == (best is none)
-  if chosen is some(next) and best is some(most) {
-    expect value_of(pond, next, 3) > most - whim_limit
-  }
+  expect_near_best(wander(rng.bytes(length)), side, :normal, 3, edit rng)
 }
+
+test "easy looks one move ahead" (length: Length, seed: u8, side: Side) {
+  var rng = random.new(seed)
+  expect_near_best(wander(rng.bytes(length)), side, :easy, 1, edit rng)
+}
+
+// Plain minimax can only look this far once there are few moves left.
+test "hard looks six moves ahead" {
+  set_time_limit(120s)
+  seed = each(0..40)
+  var rng = random.new(seed), pond = Pond.new()
+  loop {
+    moves = pond.moves(:human) + pond.moves(:computer)
+    if moves.size <= 10 { break }
+    pond.play(moves[rng.below(moves.size)])
+  }
+
+  expect_near_best(pond, :computer, :hard, 6, edit rng)
+}
+
+expect Level.all.map(level => level.depth) == [1, 3, 6]
+expect whim_limit < rice_value
 
 test "it passes up more rice to pin a rival" (seed: u8) {
   var rng = random.new(seed)
