@@ -4,11 +4,20 @@ expect parse("2 e3") == :move(:two, at("e3"))
 expect parse(" 3\tK6 ") == :move(:three, at("k6"))
 expect parse("X c2") == :move(:x, at("c2"))
 expect parse("a1") == :move(none, at("a1"))
-expect parse("") == :look
-expect parse("Help") == :help
-expect parse("q") == :quit
+expect parse(each("", " \t", "look", "LO ok")) == :look
+expect parse(each("Help", "?")) == :help
+expect parse(each("q", "Q", "quit ")) == :quit
 expect parse(each("2", "e", "e0", "e7", "l1", "4 e3", "2 e33", "2 e3 e4", "é3", "2 e+3")) is none
 
 test "every move reads back" (farmer: Farmer, to: Square) {
   expect parse("{farmer.label} {to.name()}") == :move(farmer, to)
+}
+
+test "case and spaces don't matter" (farmer: Farmer?, to: Square, spaces: [Bool; 3]) {
+  var line = ""
+  for i, letter in "{farmer?.label else ""}{to.name()}".upper_ascii().char_list() {
+    line.add(if spaces[i] { " {letter}" } else { "{letter}" })
+  }
+
+  expect parse(line) == :move(farmer, to)
 }

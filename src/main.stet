@@ -7,7 +7,7 @@ import ./geometry { Square }
 import ./narration
 import ./opponent { Level }
 import ./picture
-import ./pond { Farmer, Move, Pond, Side }
+import ./pond { Farmer, Move, Pond, Side, is_outcome }
 
 // Rods Beneath the Pond: a rice-planting contest for water puppets.
 data Options {
@@ -61,6 +61,13 @@ fn human_move(pond: Pond, named: Farmer?, to: Square) -> Move {
 
   claim if succeeds and named is some(farmer) { result.farmer == farmer }
 
+  // A square alone is accepted exactly when just one of the player's farmers can reach it.
+  claim if named is none {
+    succeeds
+      == (Farmer.all.count(farmer => farmer.side == :human and pond.can_reach(Move { farmer, to }))
+        == 1)
+  }
+
   move = Move { farmer: named else only_farmer_in_reach(pond, to), to }
   if move.farmer.side != :human {
     fail Objection {
@@ -82,6 +89,8 @@ fn show_choices(pond: Pond, has_color: Bool) {
 
 // Asks until it gets a legal move. Returns none if the player quits or the input ends.
 fn ask_for_move(pond: Pond, edit input: io.Reader, has_color: Bool) -> Move? {
+  claim if succeeds and result is some(move) { move.farmer.side == :human and pond.can_reach(move) }
+
   show_choices(pond, has_color)
   loop {
     Console.print("Your move?")
@@ -102,6 +111,16 @@ fn ask_for_move(pond: Pond, edit input: io.Reader, has_color: Bool) -> Move? {
 }
 
 fn play(options: Options, has_color: Bool) {
+  // There's one game, which is never started over.
+  claim Game.new.calls.size == 1
+  claim before Game.new(first) { (first == :computer) == options.second }
+
+  // Both players' moves are legal, so the game never refuses one.
+  claim Game.play never failed
+
+  // What's announced is what a move really did.
+  claim before narration.describe_move(was, told, now) { is_outcome(was, told, now) }
+
   var game = Game.new(if options.second { :computer } else { :human })
   var rng = random.new(options.seed else Random.below(Int.max_value()))
   var input = io.stdin(), last_side: Side? = none

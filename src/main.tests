@@ -128,6 +128,12 @@ test "it answers as it goes, in color only on a terminal that wants it" with sce
     process.type_text("quit\r")
     expect process.wait_for_exit(1s) == 0
 
+    // An empty NO_COLOR doesn't count as set.
+    colored = start_command("NO_COLOR=", has_terminal: true)
+    colored.type_text("quit\r")
+    expect colored.wait_for_exit(1s) == 0
+    expect colored.stdout().contains("\u{1b}[")
+
     plain = start_command(each("NO_COLOR=1", "TERM=dumb"), has_terminal: true)
     plain.type_text("quit\r")
     expect plain.wait_for_exit(1s) == 0
