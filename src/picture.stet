@@ -1,6 +1,6 @@
 // Draws the pond as the audience would see it from above, with the screen at the bottom.
 import ./canvas { Canvas, Ink, Spot }
-import ./geometry { Column, Square, all_squares, column_count, column_letter, row_count }
+import ./geometry { Column, Rod, Square, all_squares, column_count, column_letter, row_count }
 import ./pond { Farmer, Move, Pond, Side }
 
 const square_width = 5
@@ -70,6 +70,10 @@ fn draw_key(edit canvas: Canvas, pond: Pond) {
   canvas.write(Spot { x, y: spot(0, 0).y }, "the screen", :plain)
 }
 
+fn draw_rod(edit canvas: Canvas, rod: Rod, side: Side) {
+  canvas.draw_line(spot(rod.pivot, 0), spot(rod.tip.column, rod.tip.row), ink_of(side))
+}
+
 pub fn draw(pond: Pond, has_color: Bool) -> List<Text> {
   var canvas = Canvas.new(pond_width + key_width, spot(0, 0).y + 1)
   draw_edges(edit canvas)
@@ -80,10 +84,7 @@ pub fn draw(pond: Pond, has_color: Bool) -> List<Text> {
     canvas.write(Spot { x: center.x - mark.char_count() / 2, y: center.y }, mark, ink)
   }
 
-  for farmer in Farmer.all {
-    rod = pond.rod(farmer)
-    canvas.draw_line(spot(rod.pivot, 0), spot(rod.tip.column, rod.tip.row), ink_of(farmer.side))
-  }
+  for farmer in Farmer.all { draw_rod(edit canvas, pond.rod(farmer), farmer.side) }
 
   // Open water comes last, so that it doesn't break up the rods.
   for square in all_squares {
