@@ -76,7 +76,13 @@ pub fn Pond.rod(self, farmer: Farmer) -> Rod { rod_of(@tips, farmer) }
 
 pub fn Pond.planter(self, square: Square) -> Side? { @rice[index_of(square)] }
 
-pub fn Pond.score(self, side: Side) -> Int { @rice.count(planter => planter == side) }
+pub fn Pond.score(self, side: Side) -> Int {
+  claim result == all_squares.count(square => @planter(square) == side)
+
+  prove every i in 0..square_count { index_of(all_squares[i]) == i }
+  prove all_squares.map(square => @planter(square)) == @rice[..]
+  @rice.count(planter => planter == side)
+}
 
 // README.md's limits, written out so that the claims don't take them from the code that they judge.
 spec fn allowed_steps(pond: Pond) -> Int {
