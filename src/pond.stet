@@ -79,8 +79,6 @@ pub fn Pond.planter(self, square: Square) -> Side? { @rice[index_of(square)] }
 pub fn Pond.score(self, side: Side) -> Int {
   claim result == all_squares.count(square => @planter(square) == side)
 
-  prove every i in 0..square_count { index_of(all_squares[i]) == i }
-  prove all_squares.map(square => @planter(square)) == @rice[..]
   @rice.count(planter => planter == side)
 }
 

@@ -131,6 +131,8 @@ pub proof fn touches_are_noticed() {
   claim not are_apart(left, right)
   claim not never_touches(swinging, to, upright)
 
+  // The first two cross at their middles, and the tips of the others meet halfway through the
+  // swing.
   prove meets_at_rest(left, right, half, half)
   prove meets(swinging, to, upright, half, whole, whole)
 }
