@@ -11,6 +11,8 @@ pub const longest_opening_move = 2
 pub type Side = human | computer
 
 pub fn Side.rival(self) -> Side {
+  claim result != self
+
   if self == :human { :computer } else { :human }
 }
 
