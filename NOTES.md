@@ -17,12 +17,16 @@ SPEC.md is a short brief, so these were decided here. README.md has the rules th
    never refused for a rod that isn't in its way.
 6. A move that's refused, or a line that isn't understood, costs me nothing.
 7. Every game ends, and nobody loses a turn while they have a move.
+8. A farmer that's called stranded never moves again. One that only rods hold back, even its own
+   side's, is called pinned.
 
 ## Other rules
 - Case and spaces in a command don't matter. An empty line is `look`, `q` is `quit` and `?` is `help`.
 - Quitting, or the end of the input, leaves the game unfinished with no winner, and exits with 0.
 - Equal scores are a draw. A player can't pass by choice.
 - The pond is drawn before each of the player's turns and at the end. Only the player's reach is shown.
+- After each move, every farmer on either side that has become pinned, free or stranded is announced.
+- When a side is passed over, that's announced once for the whole run of its rival's moves.
 - Color is used only on a terminal, and not if NO_COLOR is set to something or TERM is `dumb`.
 - The levels look 1, 3 and 6 moves ahead, and a pass counts as a move. They choose at random among
   moves that are nearly equal.
