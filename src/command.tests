@@ -21,3 +21,17 @@ test "case and spaces don't matter" (farmer: Farmer?, to: Square, spaces: [Bool;
 
   expect parse(line) == :move(farmer, to)
 }
+
+// Some keyboards and input methods type a no-break or an ideographic space, and pasted text has
+// them.
+test "every kind of space is a space" {
+  for code in 0..=0x3000 {
+    space = Char.of(u32(code)) else panic("surrogates start at 0xd800")
+    if not space.is_space() { continue }
+    expect parse("{space}2{space}e{space}3{space}") == :move(:two, at("e3"))
+    expect parse("quit{space}") == :quit
+    expect parse("{space}") == :look
+  }
+}
+
+expect parse(each("2\u{a0}e3", "2\u{3000}e3")) == :move(:two, at("e3"))
