@@ -1,4 +1,5 @@
 // Reads a line that the player typed.
+import unicode
 import ./geometry { Square, square_named }
 import ./pond { Farmer }
 
@@ -10,7 +11,7 @@ pub type Command =
 
 // Case and spaces don't matter.
 pub fn parse(line: Str) -> Command? {
-  text = line.lower_ascii().words().list().join("")
+  text = unicode.words(line).join("").lower_ascii()
   match text[..] {
     "" | "look" => return :look
     "help" | "?" => return :help
