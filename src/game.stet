@@ -2,8 +2,8 @@
 import ./geometry { Square, never_touches }
 import ./pond { Farmer, Move, Pond, Side, is_outcome, keeps_stranded, stranded_for_good }
 
-// `turn` is none once the game is over.
-pub type Game { pub readonly pond: Pond, pub readonly turn: Side? }
+// `turn` is none once the game is over. A Game can't be copied, so it can't be put back as it was.
+pub unique type Game { pub readonly pond: Pond, pub readonly turn: Side? }
   // Nobody is asked for a move that doesn't exist, and the game only ends when there are none.
   claim if @turn is some(side) { has_move(@pond, side) }
   claim if @turn is none {
@@ -52,7 +52,7 @@ pub fn Game.new(first: Side) -> Game {
 
 pub fn Game.play(edit self, move: Move) {
   claim succeeds == (old @turn == move.farmer.side and (old @pond).can_reach(move))
-  claim if fails { self == old self }
+  claim if fails { identical(self, old self) }
 
   // The pond is changed by this one move, and by nothing else.
   claim if succeeds { is_outcome(old @pond, move, @pond) }

@@ -18,6 +18,14 @@ data Options {
 
 Options is cli.Cli { level as "--level", seed as "--seed N" }
 
+// There's one game, which is never started over.
+claim before Game.new(_) { Game.new never called }
+
+// The player opens it, unless the command line says --second.
+claim before Game.new(first) {
+  any cli.read<Options>(_, _, _, _, _) returned options { (first == :computer) == options.second }
+}
+
 // The computer plays at the level that the command line asks for.
 claim before opponent.choose(_, _, level, _) {
   any cli.read<Options>(_, _, _, _, _) returned options { level == options.level }
@@ -111,9 +119,7 @@ fn ask_for_move(pond: Pond, edit input: io.Reader, has_color: Bool) -> Move? {
 }
 
 fn play(options: Options, has_color: Bool) {
-  // There's one game, which is never started over.
-  claim Game.new.calls.size == 1
-  claim before Game.new(first) { (first == :computer) == options.second }
+  claim Game.new called
 
   // Both players' moves are legal, so the game never refuses one.
   claim Game.play never failed
