@@ -2,7 +2,7 @@ import cli
 import io
 import random
 import ./command
-import ./game { Game }
+import ./game { Game, has_move }
 import ./geometry { Square }
 import ./narration
 import ./opponent { Level }
@@ -29,6 +29,16 @@ claim before Game.new(first) {
 // The computer plays at the level that the command line asks for.
 claim before opponent.choose(_, _, level, _) {
   any cli.read<Options>(_, _, _, _, _) returned options { level == options.level }
+}
+
+// The player's farmers only make the moves that the player asks for.
+claim before Game.play(_, move) {
+  if move.farmer.side == :human { last ask_for_move returned some(asked) and asked == move }
+}
+
+// No result is announced while either side has a move.
+claim before narration.describe_result(pond) {
+  not has_move(pond, :human) and not has_move(pond, :computer)
 }
 
 const help: Str = embed "help.txt"
@@ -99,6 +109,17 @@ fn show_choices(pond: Pond, has_color: Bool) {
 fn ask_for_move(pond: Pond, edit input: io.Reader, has_color: Bool) -> Move? {
   claim if succeeds and result is some(move) { move.farmer.side == :human and pond.can_reach(move) }
 
+  // The move is the one that was typed last.
+  claim if succeeds and result is some(move) {
+    last command.parse returned some(:move(named, to))
+      and move.to == to
+      and (named is none or named == move.farmer)
+  }
+
+  claim if succeeds and result is none {
+    last command.parse returned some(:quit) or last io.Reader.read_line returned none
+  }
+
   show_choices(pond, has_color)
   loop {
     Console.print("Your move?")
@@ -120,6 +141,11 @@ fn ask_for_move(pond: Pond, edit input: io.Reader, has_color: Bool) -> Move? {
 
 fn play(options: Options, has_color: Bool) {
   claim Game.new called
+
+  // It's played through to its result, unless the player leaves.
+  claim if succeeds {
+    narration.describe_result called or last ask_for_move returned none
+  }
 
   // Both players' moves are legal, so the game never refuses one.
   claim Game.play never failed
