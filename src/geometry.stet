@@ -2,7 +2,7 @@
 //
 // Squares are named by their centers. The screen runs along row 0, and a rod is the straight line
 // from its pivot there to its puppet. It slides in and out through the pivot as the puppet moves.
-part proofs/geometry
+part proofs/geometry, proofs/clear_swings
 
 pub const column_count = 11
 pub const row_count = 6
@@ -115,11 +115,12 @@ fn Rod.heading(self) -> Heading { Heading { x: @tip.column - @pivot, y: @tip.row
 // The swing sweeps a triangle. If that misses the other rod, then some line runs between the two
 // that's parallel to the other rod or to a side of the triangle, so only four headings need trying.
 pub fn Rod.clears(self, to: Square, other: Rod) -> Bool {
-  claim if result { never_touches(self, to, other) }
+  claim result == never_touches(self, to, other)
   claim if result { are_apart(Rod { pivot: @pivot, tip: to }, other) }
   claim if result { are_apart(other, Rod { pivot: @pivot, tip: to }) }
 
   proof ends_apart(self, to, other)
+  proof some_heading_separates(self, to, other)
   path = Heading { x: to.column - @tip.column, y: to.row - @tip.row }
   separates(other.heading(), self, to, other)
     or separates(@heading(), self, to, other)

@@ -106,7 +106,7 @@ spec fn is_bare_and_near(pond: Pond, move: Move) -> Bool {
 
 // The rod of `other`, whichever side it's on, is in the way of the swing.
 spec fn bars(pond: Pond, other: Farmer, move: Move) -> Bool {
-  other != move.farmer and not pond.rod(move.farmer).clears(move.to, pond.rod(other))
+  other != move.farmer and not never_touches(pond.rod(move.farmer), move.to, pond.rod(other))
 }
 
 // The reach test. It doesn't know whose farmer it's asked about.
