@@ -1,5 +1,6 @@
 // The computer player. It looks ahead by alpha-beta search, and values rice, room to move and pins.
 import random
+import ./geometry { square_count }
 import ./pond { Farmer, Move, Pond, Side }
 
 // `depth` is how many moves ahead it looks, counting both sides' moves and passes.
@@ -24,6 +25,9 @@ fn lead(pond: Pond, side: Side) -> Int { pond.score(side) - pond.score(side.riva
 
 // How good the pond is for `side`, without looking ahead.
 fn appraise(pond: Pond, side: Side) -> Int {
+  claim result.abs() <= square_count * final_rice_value
+  claim never panics
+
   var value = lead(pond, side) * rice_value, is_over = true
   for farmer in Farmer.all {
     room = pond.reachable(farmer).size
@@ -41,13 +45,30 @@ fn appraise(pond: Pond, side: Side) -> Int {
 }
 
 fn after(take pond: Pond, move: Move) -> Pond {
+  proved require pond.can_reach(move)
+  claim never panics
+
   pond.play(move) catch _ { panic("the search only tries moves that the pond offered") }
   pond
 }
 
 // The pond's value to `side`, whose move is due, if both play their best for `depth` moves.
-// A value outside `floor..ceiling` is reported as the bound that it passed.
+spec fn minimax(pond: Pond, side: Side, depth: Int) -> Int {
+  decreases depth
+  claim result.abs() <= square_count * final_rice_value
+
+  if depth <= 0 { return appraise(pond, side) }
+  outcomes = pond.moves(side).map(move => after(pond, move))
+  outcomes.map(outcome => -minimax(outcome, side.rival(), depth - 1)).max()
+    else -minimax(pond, side.rival(), depth - 1)
+}
+
+// Works out `minimax` without trying every move. A value outside `floor..ceiling` is reported as
+// the bound that it passed.
 fn search(pond: Pond, side: Side, depth: Int, floor: Int, ceiling: Int) -> Int {
+  proved require depth >= 0 and floor <= ceiling
+  claim result == min(max(minimax(pond, side, depth), floor), ceiling)
+
   if depth == 0 { return appraise(pond, side).clamp(floor, ceiling) }
   var outcomes = pond.moves(side).map(move => after(pond, move))
 
@@ -60,12 +81,26 @@ fn search(pond: Pond, side: Side, depth: Int, floor: Int, ceiling: Int) -> Int {
   // Trying the greediest moves first lets more of the others be skipped.
   outcomes.sort_by_int(outcome => -outcome.score(side))
   var best = floor
-  for outcome in outcomes {
+  for at, outcome in outcomes {
+    invariant floor <= best <= ceiling
+    invariant every tried in outcomes[..at] {
+      min(-minimax(tried, side.rival(), depth - 1), ceiling) <= best
+    }
+
+    invariant best == floor or best <= minimax(pond, side, depth)
+
     best = max(best, -search(outcome, side.rival(), depth - 1, -ceiling, -best))
     if best == ceiling { break }
   }
 
   best
+}
+
+// What the move is worth to its side, looking as far as the level does.
+spec fn move_value(pond: Pond, move: Move, level: Level) -> Int {
+  require pond.can_reach(move)
+
+  -minimax(after(pond, move), move.farmer.side.rival(), level.depth - 1)
 }
 
 // Returns none if `side` has no move.
@@ -75,9 +110,25 @@ pub fn choose(pond: Pond, side: Side, level: Level, edit rng: random.Rng) -> Mov
     every move: Move { not (move.farmer.side == side and pond.can_reach(move)) }
   }
 
+  // No other move is better by as much as a square of rice.
+  claim if result is some(move) {
+    every other in pond.moves(side) {
+      move_value(pond, other, level) < move_value(pond, move, level) + rice_value
+    }
+  }
+
   moves = pond.moves(side)
   var chosen = try moves.first(), best = -beyond_any_value
-  for move in moves {
+  for at, move in moves {
+    invariant if at == 0 {
+      best == -beyond_any_value
+    } else {
+      best < move_value(pond, chosen, level) + whim_limit
+    }
+
+    invariant every tried in moves[..at] { move_value(pond, tried, level) <= best }
+    invariant moves.has(chosen)
+
     whim = rng.below(whim_limit)
     value = whim
       - search(after(pond, move), side.rival(), level.depth - 1, -beyond_any_value, whim - best)
