@@ -21,7 +21,7 @@ SQUARES = [(x, y) for x in range(11) for y in range(1, 7)]
 NEWS = {"free": "is free again.", "pinned": "is pinned!", "stranded": "is stranded in the rice."}
 HOW_TO_MOVE = "Type a farmer and a square, as in 2 e3, or else look, help or quit."
 
-changes_seen = set()
+changes_seen, reasons_seen = set(), set()
 
 
 def name(square):
@@ -57,16 +57,33 @@ class Referee:
             # The tips only draw level at whole steps, so those are the instants to look at.
             for step in range(1, self.longest + 1):
                 at = (x + dx * step, y + dy * step)
-                if not (0 <= at[0] <= 10 and 1 <= at[1] <= 6) or self.is_touching(farmer, at):
+                if not (0 <= at[0] <= 10 and 1 <= at[1] <= 6) or self.touched(farmer, at):
                     break
                 path = path + [at]
                 if at not in self.rice:
                     found[name(at)] = path
         return found
 
-    def is_touching(self, farmer, at):
-        others = (other for other in PIVOTS if other != farmer)
-        return any(touch(PIVOTS[farmer], at, PIVOTS[other], self.tips[other]) for other in others)
+    def touched(self, farmer, at):
+        """Lists the farmers whose rods this one's would touch if its puppet were there."""
+        return [other for other in PIVOTS
+                if other != farmer and touch(PIVOTS[farmer], at, PIVOTS[other], self.tips[other])]
+
+    def reasons(self, farmer, square):
+        """Lists what may be said against a move. There's a choice only if several rods bar it."""
+        x, y = self.tips[farmer]
+        across, out = square[0] - x, square[1] - y
+        steps = max(abs(across), abs(out))
+        if square in self.rice:
+            return ["it's already planted"]
+        if across and out and abs(across) != abs(out):
+            return ["farmers glide along a row, a column or a diagonal"]
+        if steps > self.longest:
+            return [f"this move can be at most {self.longest} squares long"]
+        path = [(x + across // steps * step, y + out // steps * step)
+                for step in range(1, steps + 1)]
+        return [f"the rod of {other} is in the way"
+                for at in path for other in self.touched(farmer, at)]
 
     def standing(self, farmer):
         x, y = self.tips[farmer]
@@ -138,13 +155,15 @@ class Program:
 
 
 def expect_picture(program, referee):
-    """Checks the squares and the score. src/picture.tests checks the rods."""
+    """Checks the squares, their labels and the score. src/picture.tests checks the rods."""
     program.expect("")
     lines = [program.read() for _ in range(14)]
     program.expect("")
     shown = {(x, y): re.sub("[ ·\u2800-\u28ff]", "", lines[13 - 2 * y][3 + 5 * x:6 + 5 * x])
              for x, y in SQUARES}
     assert {square: mark for square, mark in shown.items() if mark} == referee.marks(), lines
+    assert lines[0] == "    " + "    ".join("abcdefghijk"), lines
+    assert [line[:1] for line in lines[11:0:-2]] == list("123456"), lines
     assert lines[1].endswith(f"your rice: {referee.score(HUMAN)}"), lines
     assert lines[2].endswith(f"its rice:  {referee.score(COMPUTER)}"), lines
 
@@ -162,10 +181,15 @@ def take_human_turn(program, referee, rng):
     expect_choices(program, referee)
     moves = referee.moves(HUMAN)
     for _ in range(rng.randrange(6)):
-        farmer, to = rng.choice(HUMAN), name(rng.choice(SQUARES))
+        farmer, square = rng.choice(HUMAN), rng.choice(SQUARES)
+        to = name(square)
         if (farmer, to) not in moves:
             program.answer(f"{farmer} {to}")
-            assert program.read().startswith(f"{farmer} can't move to {to}: ")
+            replies = {f"{farmer} can't move to {to}: {why}.": why
+                       for why in referee.reasons(farmer, square)}
+            line = program.read()
+            assert line in replies, (line, replies)
+            reasons_seen.add(replies[line])
     if rng.random() < 0.2:
         program.answer("pass")
         program.expect(HOW_TO_MOVE)
@@ -230,6 +254,11 @@ for level, game_count in [("easy", 20), ("normal", 10), ("hard", 2)]:
 
 # The games have to show all four changes of standing, on both sides.
 assert len(changes_seen) == 8, changes_seen
+
+# They also have to show each reason for a refusal, with both limits and rods of both sides.
+blockers = {why.split()[3] for why in reasons_seen if why.startswith("the rod of")}
+assert len(reasons_seen) - len(blockers) == 4, reasons_seen
+assert blockers & set(HUMAN) and blockers & set(COMPUTER), reasons_seen
 
 # A huge line is just one more line that isn't understood.
 run = subprocess.run([PROGRAM], input=b"2 e3 " * 2_000_000 + b"\nquit\n", capture_output=True)
