@@ -37,22 +37,11 @@ proof fn clear_at(rod: Rod, to: Square, other: Rod, time: Fraction) {
   // Otherwise these two fractions would name a point that's on both rods.
   prove along.top > 0 and along_other.top > 0
   x = between(rod.pivot * time.bottom, between(rod.tip.column, to.column, time), along)
-  y = between(0, between(rod.tip.row, to.row, time), along)
-  prove x == between(other.pivot, other.tip.column, along_other) * time.bottom by {
-    cases rod.pivot < other.pivot
-  }
-
-  prove y == between(0, other.tip.row, along_other) * time.bottom
-  prove x * bottom == between(other.pivot, other.tip.column, along_other) * (time.bottom * bottom)
-  prove y * bottom == between(0, other.tip.row, along_other) * (time.bottom * bottom)
+  prove x == between(other.pivot, other.tip.column, along_other) * time.bottom
   prove not meets(rod, to, other, time, along, along_other)
 }
 
-proof fn short_all_the_way(rod: Rod, to: Square, other: Rod) {
-  require rod.pivot != other.pivot, stops_short(rod, rod.tip, other), stops_short(rod, to, other)
-  claim separates(other.heading(), rod, to, other)
-}
-
+// The other rod lies wholly beyond whichever end of the swing is nearer to it.
 proof fn over_all_the_way(rod: Rod, to: Square, other: Rod) {
   require rod.pivot != other.pivot, leans_over(rod, rod.tip, other), leans_over(rod, to, other)
   claim separates(rod.heading(), rod, to, other)
@@ -96,26 +85,19 @@ proof fn around_the_tip(rod: Rod, to: Square, other: Rod, near: Square, far: Squ
   width = gap(rod, other)
   row = other.tip.row
   closing_level = between(closing(rod, rod.tip, other), closing(rod, to, other), level)
-  prove between(rod.tip.row, to.row, level) == row * level.bottom by { cases near == rod.tip }
+  prove between(rod.tip.row, to.row, level) == row * level.bottom
   prove closing_level < width * row * level.bottom
-  prove closing_level == closing_near * (far.row - row) + closing_far * (row - near.row) by {
-    cases near == rod.tip
-  }
+  prove closing_level == closing_near * (far.row - row) + closing_far * (row - near.row)
 
   // So the path has this rod's pivot on one side, and both ends of the other rod on the other.
   pivot = beside(rod, other, near, far, rod.pivot, 0)
   other_pivot = beside(rod, other, near, far, other.pivot, 0)
-  other_tip = beside(rod, other, near, far, other.tip.column, row)
   prove pivot * row == closing_near * far.row - closing_far * near.row
   prove closing_near * far.row >= width * near.row * far.row
   prove closing_far * near.row < width * far.row * near.row
-  prove pivot * row > 0
   prove pivot > 0
   prove other_pivot * row
     == (closing_near - width * row) * far.row - (closing_far - width * row) * near.row
-  prove other_pivot < 0
-  prove other_tip * row == closing_level - width * row * level.bottom
-  prove other_tip < 0
   path_runs_between(rod, to, other, near, far)
 }
 
@@ -129,12 +111,11 @@ proof fn some_heading_separates(rod: Rod, to: Square, other: Rod) {
 
   if not never_touches(rod, to, other) { return }
   start = Fraction { top: 0, bottom: 1 }
-  prove not meets(rod, to, other, start, start, start)
-  prove rod.pivot != other.pivot
   clear_at(rod, to, other, start)
   clear_at(rod, to, other, Fraction { top: 1, bottom: 1 })
   if stops_short(rod, rod.tip, other) and stops_short(rod, to, other) {
-    short_all_the_way(rod, to, other)
+    // The whole swing stays on its own side of the other rod's line.
+    prove separates(other.heading(), rod, to, other)
   } else if leans_over(rod, rod.tip, other) and leans_over(rod, to, other) {
     over_all_the_way(rod, to, other)
   } else if stops_short(rod, rod.tip, other) {
