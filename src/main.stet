@@ -68,23 +68,22 @@ fn only_farmer_in_reach(pond: Pond, to: Square) -> Farmer {
   fail Objection { message: "Which farmer? Type {choices}." }
 }
 
+// A square alone makes a move exactly when just one of the player's farmers can reach it.
+spec fn is_playable(pond: Pond, named: Farmer?, to: Square) -> Bool {
+  if named is some(farmer) {
+    return farmer.side == :human and pond.can_reach(Move { farmer, to })
+  }
+
+  Farmer.all.count(farmer => farmer.side == :human and pond.can_reach(Move { farmer, to })) == 1
+}
+
 fn human_move(pond: Pond, named: Farmer?, to: Square) -> Move {
   claim if succeeds {
     result.farmer.side == :human and result.to == to and pond.can_reach(result)
   }
 
-  claim if named is some(farmer) {
-    succeeds == (farmer.side == :human and pond.can_reach(Move { farmer, to }))
-  }
-
+  claim succeeds == is_playable(pond, named, to)
   claim if succeeds and named is some(farmer) { result.farmer == farmer }
-
-  // A square alone is accepted exactly when just one of the player's farmers can reach it.
-  claim if named is none {
-    succeeds
-      == (Farmer.all.count(farmer => farmer.side == :human and pond.can_reach(Move { farmer, to }))
-        == 1)
-  }
 
   move = Move { farmer: named else only_farmer_in_reach(pond, to), to }
   if move.farmer.side != :human {
@@ -116,6 +115,12 @@ fn ask_for_move(pond: Pond, edit input: io.Reader, has_color: Bool) -> Move? {
       and (named is none or named == move.farmer)
   }
 
+  // It never asks again after a good move.
+  claim before io.Reader.read_line(_, _) {
+    not (last command.parse returned some(:move(named, to)) and is_playable(pond, named, to))
+  }
+
+  // The player only leaves by quitting, or by ending the input.
   claim if succeeds and result is none {
     last command.parse returned some(:quit) or last io.Reader.read_line returned none
   }
