@@ -7,6 +7,15 @@ SPEC.md is a short brief, so these were decided here. README.md has the rules th
 - **Does a touch count as a crossing?** Yes. A rod has no thickness, but may not even graze another.
 - **What is a "planted row"?** The line of rice that a farmer leaves along a move. The score counts
   squares, and there's no bonus for filling a row of the pond.
+- **Should the sides be even?** They aren't. When the normal level plays itself, the opener wins about
+  7 games in 10, and it would be 9 with a full-length first move. At hard it's close to even. The
+  alternative is a further handicap, or drawing lots for who opens.
+- **Should the computer count a stranded farmer as a loss?** It counts a pin against a side, and a
+  stranding as nothing, so it would rather leave a rival pinned than strand it. Counting them alike
+  makes the easy and normal levels a little stronger, and changes the games that seeds give.
+- **May a rod be drawn behind a puppet that it only passes close to?** It is, since a puppet's mark is
+  three characters wide, and the two can then look as if they touch. The alternative is a pond that's
+  wider than 80 columns, or narrower marks.
 
 ## Rules that must always hold
 1. No two rods ever cross or touch while they're at rest.
@@ -21,8 +30,11 @@ SPEC.md is a short brief, so these were decided here. README.md has the rules th
    side's, is called pinned.
 
 ## Other rules
-- Case and spaces in a command don't matter. An empty line is `look`, `q` is `quit` and `?` is `help`.
+- Case and spaces of any kind in a command don't matter. An empty line is `look`, `q` is `quit` and `?`
+  is `help`.
 - Quitting, or the end of the input, leaves the game unfinished with no winner, and exits with 0.
+- If the input can't be read, it exits with 1. If the output can't be written, as on a full disk, it
+  plays on, and at the end says so and exits with 101. A closed pipe ends it at once, with 141.
 - Equal scores are a draw. A player can't pass by choice.
 - The pond is drawn before each of the player's turns and at the end. Only the player's reach is shown.
 - After each move, every farmer on either side that has become pinned, free or stranded is announced.

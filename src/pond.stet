@@ -5,7 +5,7 @@ import ./geometry {
 
 pub const longest_move = 3
 
-// Moving first with a full-length move wins about nine games in ten between equal players.
+// Moving first with a full-length move wins about nine games in ten, if normal plays normal.
 pub const longest_opening_move = 2
 
 pub type Side = human | computer
