@@ -36,6 +36,13 @@ claim before Game.play(_, move) {
   if move.farmer.side == :human { last ask_for_move returned some(asked) and asked == move }
 }
 
+// The computer's farmers only make the moves that its search chose, for the pond as it is.
+claim before Game.play(game, move) {
+  if move.farmer.side == :computer {
+    last opponent.choose(game.pond) returned some(chosen) and chosen == move
+  }
+}
+
 // No result is announced while either side has a move.
 claim before narration.describe_result(pond) {
   not has_move(pond, :human) and not has_move(pond, :computer)
