@@ -1,44 +1,56 @@
 # Notes
 
 ## Open questions
-SPEC.md is a short brief, so these were decided here. README.md has the rules that came of them.
-- **Where are the rods held?** All six are held behind one screen, as in the real theatre, with the
-  two sides' performers standing alternately. Opposite banks would be another game.
-- **Does a touch count as a crossing?** Yes. A rod has no thickness, but may not even graze another.
-- **What is a "planted row"?** The line of rice that a farmer leaves along a move. The score counts
-  squares, and there's no bonus for filling a row of the pond.
-- **Should the sides be even?** They aren't. When the normal level plays itself, the opener wins about
-  7 games in 10, and it would be 9 with a full-length first move. At hard it's close to even. The
-  alternative is a further handicap, or drawing lots for who opens.
-- **Should the computer count a stranded farmer as a loss?** It counts a pin against a side, and a
-  stranding as nothing, so it would rather leave a rival pinned than strand it. Counting them alike
-  makes the easy and normal levels a little stronger, and changes the games that seeds give.
-- **May a rod be drawn behind a puppet that it only passes close to?** It is, since a puppet's mark is
-  three characters wide, and the two can then look as if they touch. The alternative is a pond that's
-  wider than 80 columns, or narrower marks.
+None.
 
 ## Rules that must always hold
 1. No two rods ever cross or touch while they're at rest.
 2. No rod crosses or touches another at any instant of a swing.
 3. Each square is planted at most once, and its rice never changes hands.
 4. The computer only makes moves that the same reach test would offer me in its place.
-5. The squares that are shown as reachable are exactly those that I can move to, and a swing is
-   never refused for a rod that isn't in its way.
+5. The squares that are shown as reachable are exactly those that the farmer could move to if it
+   moved next, and a swing is never refused for a rod that isn't in its way.
 6. A move that's refused, or a line that isn't understood, costs me nothing.
 7. Every game ends, and nobody loses a turn while they have a move.
 8. A farmer that's called stranded never moves again. One that only rods hold back, even its own
    side's, is called pinned.
+9. Nothing that I try changes the real game until I keep it. Given the same seed and real moves, the
+   computer plays the same game, whatever trials and hints come between.
+10. A trial allows exactly the moves that a real game would, with the same results. So rules 1 to 8
+    hold of its moves too, for as long as they stand.
+11. `back` restores everything: rice, rods, whose turn it is, and the first move's limit.
 
 ## Other rules
 - Case and spaces of any kind in a command don't matter. An empty line is `look`, `q` is `quit` and `?`
   is `help`.
-- Quitting, or the end of the input, leaves the game unfinished with no winner, and exits with 0.
+- Quitting, or the end of the input, leaves the game unfinished with no winner, keeps nothing of a
+  trial, and exits with 0.
 - If the input can't be read, it exits with 1. If the output can't be written, as on a full disk, it
   plays on, and at the end says so and exits with 101. A closed pipe ends it at once, with 141.
-- Equal scores are a draw. A player can't pass by choice.
-- The pond is drawn before each of the player's turns and at the end. Only the player's reach is shown.
+- Equal scores are a draw. A player can't pass by choice. There's no bonus for filling a row.
+- The short first move is the opener's only handicap, though at normal the opener still wins about 7
+  games in 10.
+- The real pond is drawn before each of the player's turns and at the end, with the player's reach.
+- A rod that passes close to a puppet is drawn behind its mark, though the two can look as if they touch.
 - After each move, every farmer on either side that has become pinned, free or stranded is announced.
-- When a side is passed over, that's announced once for the whole run of its rival's moves.
+- A pinned farmer's line names each rod that bars at least one of its moves, in the screen's order.
+- When a side is passed over in the real game, that's announced once for the whole run of its rival's
+  moves. In a trial it isn't announced.
 - Color is used only on a terminal, and not if NO_COLOR is set to something or TERM is `dumb`.
 - The levels look 1, 3 and 6 moves ahead, and a pass counts as a move. They choose at random among
-  moves that are nearly equal.
+  moves that are nearly equal. They count a pin against a side, and a stranding as nothing.
+
+### Trials
+- `try` begins a trial and shows it. `try 2 e3`, `try e3` and `hint` begin one and go straight to the
+  move, and it stays begun if that's refused. A line that isn't understood, such as `try 2 e9` or
+  `try hint`, begins none.
+- Within a trial, `try` before a move changes nothing, and alone it's `look`.
+- A square alone means the due side's farmer that can reach it.
+- A tried move is announced as usual, with `Tried: ` before its first line.
+- After each tried move, move taken back and `look`, the trial's pond is drawn with the due side's
+  reach, and all six farmers are listed, the player's first, each as if it moved next.
+- When nobody can move, a move or `hint` only repeats the prompt, and no winner is named.
+- A hint is repeatable under a seed. Asking again after `back` gives the same one.
+- `back` with no tried move says so, and stays in the trial. `keep` with none is `drop`, which shows
+  the real game as `look` does. Outside a trial, all three say that there's none.
+- Kept moves are announced as if they'd been typed, with no picture between.
