@@ -61,7 +61,7 @@ pub fn describe_reach(pond: Pond) -> List<Text> {
   Farmer.all.filter(farmer => farmer.side == :human).map(farmer => {
     options = match pond.standing(farmer) {
       :free => "can reach {pond.reachable(farmer).map(square => square.name()).sorted().join(" ")}"
-      :pinned => "is pinned"
+      :pinned => "is pinned by {pond.blockers(farmer).map(other => other.label).join(", ")}"
       :stranded => "is stranded"
     }
 

@@ -62,8 +62,15 @@ test "the reach of each of the human's farmers" {
     "(2) at e1 can reach c3 d1 d2 e2 e3 f1 f2 g3",
     "(3) at i1 can reach g3 h1 h2 i2 i3 j1 j2 k3",
   ]
-  expect describe_reach(played("Xb1 Xa2"))[0] == "(1) at a1 is pinned"
+  expect describe_reach(played("Xb1 Xa2"))[0] == "(1) at a1 is pinned by X"
   expect describe_reach(played("Xd1 Xb1 Xb2 Xd4 Xa4 Xa2"))[0] == "(1) at a1 is stranded"
+}
+
+test "a pin names each rod that bars a move, on either side, in the screen's order" {
+  expect describe_reach(played("2d1 Zh4 2a4 Yd4 1a3 Xb2"))[0] == "(1) at a3 is pinned by X, 2"
+
+  expect describe_reach(played("3k3 Xf4 2h4 Yj4 1d4 Xg4 3k6 Yj6 2i5 Xi6"))[1..]
+    == ["(2) at i5 is pinned by X, Y", "(3) at k6 is pinned by X, 2, Y"]
 }
 
 expect describe_result(played("2e3")).ends_with("You win, 5 to 3!")

@@ -273,6 +273,21 @@ pub fn Pond.standing(self, farmer: Farmer) -> Standing {
   if is_barred { :pinned } else { :stranded }
 }
 
+// The farmers whose rods bar at least one of this farmer's moves, in the screen's order.
+pub fn Pond.blockers(self, farmer: Farmer) -> List<Farmer> {
+  claim every other: Farmer {
+    result.has(other) == any to: Square {
+      is_bare_and_near(self, Move { farmer, to }) and bars(self, other, Move { farmer, to })
+    }
+  }
+
+  // A refusal only names the first rod in the way, and there may be more.
+  barred = all_squares.filter(to => @refusal(Move { farmer, to }) is some(:blocked_by(_)))
+  Farmer.all.filter(
+    other => other != farmer and barred.any(to => not @rod(farmer).clears(to, @rod(other)))
+  )
+}
+
 pub spec fn keeps_stranded(before: Pond, after: Pond) -> Bool {
   every farmer: Farmer {
     if before.standing(farmer) == :stranded {

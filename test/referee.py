@@ -92,6 +92,14 @@ class Referee:
         has_bare_square = any(square in near and square not in self.rice for square in SQUARES)
         return "free" if self.paths(farmer) else "pinned" if has_bare_square else "stranded"
 
+    def describe_reach(self, farmer):
+        reasons = {why for square in SQUARES for why in self.reasons(farmer, square)}
+        blockers = [other for other in PIVOTS if f"the rod of {other} is in the way" in reasons]
+        options = {"free": "can reach " + " ".join(sorted(self.paths(farmer))),
+                   "pinned": "is pinned by " + ", ".join(blockers),
+                   "stranded": "is stranded"}[self.standings[farmer]]
+        return f"({farmer}) at {name(self.tips[farmer])} {options}"
+
     def moves(self, side):
         return [(farmer, to) for farmer in side for to in sorted(self.paths(farmer))]
 
@@ -170,10 +178,7 @@ def expect_picture(program, referee):
 
 def expect_choices(program, referee):
     expect_picture(program, referee)
-    for farmer in HUMAN:
-        reach = " ".join(sorted(referee.paths(farmer)))
-        options = f"can reach {reach}" if reach else f"is {referee.standings[farmer]}"
-        program.expect(f"({farmer}) at {name(referee.tips[farmer])} {options}")
+    program.expect(*map(referee.describe_reach, HUMAN))
 
 
 def take_human_turn(program, referee, rng):
