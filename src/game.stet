@@ -2,19 +2,21 @@
 import ./geometry { Square, never_touches }
 import ./pond { Farmer, Move, Pond, Side, is_outcome, keeps_stranded, stranded_for_good }
 
-// `turn` is none once the game is over. A Game can't be copied, so it can't be put back as it was.
-pub unique type Game { pub readonly pond: Pond, pub readonly turn: Side? }
+// How a game stands between moves. `turn` is none once it's over.
+pub type Position { pub readonly pond: Pond, pub readonly turn: Side? }
   // Nobody is asked for a move that doesn't exist, and the game only ends when there are none.
   claim if @turn is some(side) { has_move(@pond, side) }
   claim if @turn is none {
     not has_move(@pond, :human) and not has_move(@pond, :computer)
   }
 
+// The real game. Unlike a Position it can't be copied, so it can't be put back as it was.
+pub unique type Game { pub readonly position: Position }
   // Rice is never replanted, taken over or cleared, by `play` or by any method that's added later.
-  claim every method { keeps_rice(old @pond, @pond) }
+  claim every method { keeps_rice(old @position.pond, @position.pond) }
 
   // A farmer that's called stranded is so for good, and stays where it is.
-  claim every method { keeps_stranded(old @pond, @pond) }
+  claim every method { keeps_stranded(old @position.pond, @position.pond) }
 
 spec fn keeps_rice(before: Pond, after: Pond) -> Bool {
   every square: Square {
@@ -39,35 +41,48 @@ fn next_turn(pond: Pond, due: Side) -> Side? {
   if can_move(pond, due) { due } else if can_move(pond, due.rival()) { due.rival() } else { none }
 }
 
+pub fn Position.allows(self, move: Move) -> Bool {
+  @turn == move.farmer.side and @pond.can_reach(move)
+}
+
+// The position that a move leads to.
+pub fn Position.after(self, move: Move) -> Position {
+  claim succeeds == (@turn == move.farmer.side and @pond.can_reach(move))
+
+  // The pond is changed by this one move, and by nothing else.
+  claim if succeeds { is_outcome(@pond, move, result.pond) }
+  claim every other: Farmer {
+    if succeeds and other != move.farmer {
+      never_touches(@pond.rod(move.farmer), move.to, result.pond.rod(other))
+    }
+  }
+
+  claim if succeeds and has_move(result.pond, move.farmer.side.rival()) {
+    result.turn == move.farmer.side.rival()
+  }
+
+  if @turn != move.farmer.side { fail OutOfTurn {} }
+  var pond = @pond
+  pond.play(move)
+  Position { pond, turn: next_turn(pond, move.farmer.side.rival()) }
+}
+
 pub fn Game.new(first: Side) -> Game {
-  claim result.pond == Pond.new() and result.turn == first
+  claim result.position.pond == Pond.new() and result.position.turn == first
 
   pond = Pond.new()
 
   // Each side has a move, which is to step straight out.
   prove pond.can_reach(Move { farmer: :one, to: Square { column: 0, row: 2 } })
   prove pond.can_reach(Move { farmer: :x, to: Square { column: 2, row: 2 } })
-  Game { pond, turn: next_turn(pond, first) }
+  Game { position: Position { pond, turn: next_turn(pond, first) } }
 }
 
 pub fn Game.play(edit self, move: Move) {
-  claim succeeds == (old @turn == move.farmer.side and (old @pond).can_reach(move))
+  claim succeeds == (old @position).allows(move)
   claim if fails { identical(self, old self) }
+  claim if succeeds { @position == (old @position).after(move) }
 
-  // The pond is changed by this one move, and by nothing else.
-  claim if succeeds { is_outcome(old @pond, move, @pond) }
-  claim every other: Farmer {
-    if succeeds and other != move.farmer {
-      never_touches((old @pond).rod(move.farmer), move.to, @pond.rod(other))
-    }
-  }
-
-  claim if succeeds and has_move(@pond, move.farmer.side.rival()) {
-    @turn == move.farmer.side.rival()
-  }
-
-  if @turn != move.farmer.side { fail OutOfTurn {} }
-  @pond.play(move)
-  proof stranded_for_good(old @pond, move, @pond)
-  @turn = next_turn(@pond, move.farmer.side.rival())
+  @position = @position.after(move)
+  proof stranded_for_good(old @position.pond, move, @position.pond)
 }

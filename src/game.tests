@@ -5,9 +5,9 @@ test "the sides take turns" {
   var game = Game.new(:human)
   expect game.play(move("Xc2")) fails OutOfTurn {}
   game.play(move("2e3"))
-  expect game.turn == :computer
+  expect game.position.turn == :computer
   expect game.play(move("2e4")) fails OutOfTurn {}
-  expect Game.new(:computer).turn == :computer
+  expect Game.new(:computer).position.turn == :computer
 }
 
 test "any game ends, and a side only moves twice if its rival is stuck" (
@@ -16,13 +16,15 @@ test "any game ends, and a side only moves twice if its rival is stuck" (
 ) {
   var game = Game.new(first)
   for choice in choices {
-    side = game.turn else break
-    moves = game.pond.moves(side)
+    side = game.position.turn else break
+    moves = game.position.pond.moves(side)
     game.play(moves[Int(choice) % moves.size])
-    expect (game.turn == side.rival()) == not game.pond.moves(side.rival()).is_empty()
+    expect (game.position.turn == side.rival())
+      == not game.position.pond.moves(side.rival()).is_empty()
   }
 
-  expect game.turn is none
-  expect game.pond.moves(:human).is_empty() and game.pond.moves(:computer).is_empty()
-  expect game.pond.score(:human) + game.pond.score(:computer) <= square_count
+  expect game.position.turn is none
+  expect game.position.pond.moves(:human).is_empty()
+    and game.position.pond.moves(:computer).is_empty()
+  expect game.position.pond.score(:human) + game.position.pond.score(:computer) <= square_count
 }

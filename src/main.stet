@@ -39,7 +39,7 @@ claim before Game.play(_, move) {
 // The computer's farmers only make the moves that its search chose, for the pond as it is.
 claim before Game.play(game, move) {
   if move.farmer.side == :computer {
-    last opponent.choose(game.pond) returned some(chosen) and chosen == move
+    last opponent.choose(game.position.pond) returned some(chosen) and chosen == move
   }
 }
 
@@ -168,28 +168,28 @@ fn play(options: Options, has_color: Bool) {
   var game = Game.new(if options.second { :computer } else { :human })
   var rng = random.new(options.seed else Random.below(Int.max_value()))
   var input = io.stdin(), last_side: Side? = none
-  while game.turn is some(side) {
+  while game.position.turn is some(side) {
     move = match side {
-      :human => ask_for_move(game.pond, edit input, has_color) else {
+      :human => ask_for_move(game.position.pond, edit input, has_color) else {
         Console.print("You leave the rehearsal, with the game unfinished.")
         return
       }
-      :computer => opponent.choose(game.pond, side, options.level, edit rng)
+      :computer => opponent.choose(game.position.pond, side, options.level, edit rng)
         else panic("a side only gets a turn if it has a move")
     }
 
-    before = copy game.pond
+    before = copy game.position.pond
     game.play(move) catch _ { panic("both players' moves have passed the reach test") }
-    print_all(narration.describe_move(before, move, game.pond))
-    if game.turn == side and last_side != side {
+    print_all(narration.describe_move(before, move, game.position.pond))
+    if game.position.turn == side and last_side != side {
       Console.print(narration.describe_pass(side.rival()))
     }
 
     last_side = side
   }
 
-  show_pond(game.pond, has_color)
-  Console.print(narration.describe_result(game.pond))
+  show_pond(game.position.pond, has_color)
+  Console.print(narration.describe_result(game.position.pond))
 }
 
 fn main() -> u8 {

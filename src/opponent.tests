@@ -69,13 +69,13 @@ test "it passes up more rice to pin a rival" (seed: u8) {
 fn duel(level: Level, rival: Level, seed: Int) -> Int {
   side: Side = if seed % 2 == 0 { :human } else { :computer }
   var game = Game.new(:human), rng = random.new(seed)
-  while game.turn is some(due) {
-    next = choose(game.pond, due, if due == side { level } else { rival }, edit rng)
+  while game.position.turn is some(due) {
+    next = choose(game.position.pond, due, if due == side { level } else { rival }, edit rng)
       else panic("no move")
     game.play(next)
   }
 
-  lead(game.pond, side)
+  lead(game.position.pond, side)
 }
 
 test "normal usually beats easy" {
