@@ -58,9 +58,9 @@ fn print_all(lines: [Text]) {
   for line in lines { Console.print(line) }
 }
 
-fn show_pond(pond: Pond, has_color: Bool) {
+fn show_pond(pond: Pond, side: Side, has_color: Bool) {
   Console.print("")
-  print_all(picture.draw(pond, has_color))
+  print_all(picture.draw(pond, side, has_color))
   Console.print("")
 }
 
@@ -107,8 +107,8 @@ fn human_move(pond: Pond, named: Farmer?, to: Square) -> Move {
 }
 
 fn show_choices(pond: Pond, has_color: Bool) {
-  show_pond(pond, has_color)
-  print_all(narration.describe_reach(pond))
+  show_pond(pond, :human, has_color)
+  print_all(narration.describe_reach(pond, :human))
 }
 
 // Asks until it gets a legal move. Returns none if the player quits or the input ends.
@@ -188,7 +188,7 @@ fn play(options: Options, has_color: Bool) {
     last_side = side
   }
 
-  show_pond(game.position.pond, has_color)
+  show_pond(game.position.pond, :human, has_color)
   Console.print(narration.describe_result(game.position.pond))
 }
 

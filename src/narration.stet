@@ -1,4 +1,5 @@
 // The sentences that tell the player what happened, and what they can do.
+import ./picture { puppet_mark }
 import ./pond { Farmer, Move, Pond, Refusal, Side, Standing }
 
 fn name(farmer: Farmer) -> Text {
@@ -56,16 +57,16 @@ pub fn describe_refusal(move: Move, reason: Refusal) -> Text {
   "{move.farmer.label} can't move to {move.to.name()}: {why}."
 }
 
-// Lists where each of the human's farmers can go.
-pub fn describe_reach(pond: Pond) -> List<Text> {
-  Farmer.all.filter(farmer => farmer.side == :human).map(farmer => {
+// Lists where each of a side's farmers could go if it moved next.
+pub fn describe_reach(pond: Pond, side: Side) -> List<Text> {
+  Farmer.all.filter(farmer => farmer.side == side).map(farmer => {
     options = match pond.standing(farmer) {
       :free => "can reach {pond.reachable(farmer).map(square => square.name()).sorted().join(" ")}"
       :pinned => "is pinned by {pond.blockers(farmer).map(other => other.label).join(", ")}"
       :stranded => "is stranded"
     }
 
-    "({farmer.label}) at {pond.rod(farmer).tip.name()} {options}"
+    "{puppet_mark(farmer)} at {pond.rod(farmer).tip.name()} {options}"
   })
 }
 

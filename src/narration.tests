@@ -57,19 +57,29 @@ test "in a whole game, each change of standing is told once, and nothing else is
 }
 
 test "the reach of each of the human's farmers" {
-  expect describe_reach(Pond.new()) == [
+  expect describe_reach(Pond.new(), :human) == [
     "(1) at a1 can reach a2 a3 b1 b2 c3",
     "(2) at e1 can reach c3 d1 d2 e2 e3 f1 f2 g3",
     "(3) at i1 can reach g3 h1 h2 i2 i3 j1 j2 k3",
   ]
-  expect describe_reach(played("Xb1 Xa2"))[0] == "(1) at a1 is pinned by X"
-  expect describe_reach(played("Xd1 Xb1 Xb2 Xd4 Xa4 Xa2"))[0] == "(1) at a1 is stranded"
+  expect describe_reach(played("Xb1 Xa2"), :human)[0] == "(1) at a1 is pinned by X"
+  expect describe_reach(played("Xd1 Xb1 Xb2 Xd4 Xa4 Xa2"), :human)[0] == "(1) at a1 is stranded"
+}
+
+test "the computer's reach is listed as if it moved next, even under the first move's limit" {
+  expect describe_reach(Pond.new(), :computer) == [
+    "[X] at c1 can reach a3 b1 b2 c2 c3 d1 d2 e3",
+    "[Y] at g1 can reach e3 f1 f2 g2 g3 h1 h2 i3",
+    "[Z] at k1 can reach i3 j1 j2 k2 k3",
+  ]
+  expect describe_reach(played("3j2 3k2"), :computer)[2] == "[Z] at k1 is pinned by 3"
 }
 
 test "a pin names each rod that bars a move, on either side, in the screen's order" {
-  expect describe_reach(played("2d1 Zh4 2a4 Yd4 1a3 Xb2"))[0] == "(1) at a3 is pinned by X, 2"
+  expect describe_reach(played("2d1 Zh4 2a4 Yd4 1a3 Xb2"), :human)[0]
+    == "(1) at a3 is pinned by X, 2"
 
-  expect describe_reach(played("3k3 Xf4 2h4 Yj4 1d4 Xg4 3k6 Yj6 2i5 Xi6"))[1..]
+  expect describe_reach(played("3k3 Xf4 2h4 Yj4 1d4 Xg4 3k6 Yj6 2i5 Xi6"), :human)[1..]
     == ["(2) at i5 is pinned by X, Y", "(3) at k6 is pinned by X, 2, Y"]
 }
 

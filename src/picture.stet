@@ -24,20 +24,19 @@ table rice_mark(side: Side) -> Str {
   :computer => "#"
 }
 
-fn puppet_mark(farmer: Farmer) -> Text {
+pub fn puppet_mark(farmer: Farmer) -> Text {
   if farmer.side == :human { "({farmer.label})" } else { "[{farmer.label}]" }
 }
 
-// A square shows its puppet, or else its rice, or else which of the human's farmers can reach it.
-fn square_mark(pond: Pond, square: Square) -> (Text, Ink)? {
+// A square shows its puppet, or else its rice, or else which of `side`'s farmers can reach it.
+fn square_mark(pond: Pond, side: Side, square: Square) -> (Text, Ink)? {
   if Farmer.all.first_where(each => pond.rod(each).tip == square) is some(farmer) {
     return (puppet_mark(farmer), ink_of(farmer.side))
   }
 
-  if pond.planter(square) is some(side) { return (rice_mark(side), ink_of(side)) }
-  reachers = Farmer.all.filter(
-    farmer => farmer.side == :human and pond.can_reach(Move { farmer, to: square })
-  )
+  if pond.planter(square) is some(planter) { return (rice_mark(planter), ink_of(planter)) }
+  reachers =
+    Farmer.all.filter(farmer => farmer.side == side and pond.can_reach(Move { farmer, to: square }))
   if reachers.is_empty() { return none }
   (reachers.map(farmer => farmer.label).join(""), :reach)
 }
@@ -57,7 +56,7 @@ fn draw_edges(edit canvas: Canvas) {
   }
 }
 
-fn draw_key(edit canvas: Canvas, pond: Pond) {
+fn draw_key(edit canvas: Canvas, pond: Pond, side: Side) {
   x = pond_width + 3
   canvas.write(Spot { x, y: 1 }, "{rice_mark(:human)} your rice: {pond.score(:human)}", :human)
   canvas.write(
@@ -65,7 +64,8 @@ fn draw_key(edit canvas: Canvas, pond: Pond) {
     "{rice_mark(:computer)} its rice:  {pond.score(:computer)}",
     :computer,
   )
-  canvas.write(Spot { x, y: 4 }, "2 in reach of (2)", :reach)
+  example: Farmer = if side == :human { :two } else { :y }
+  canvas.write(Spot { x, y: 4 }, "{example.label} in reach of {puppet_mark(example)}", :reach)
   canvas.write(Spot { x, y: 5 }, "· out of reach", :water)
   canvas.write(Spot { x, y: spot(0, 0).y }, "the screen", :plain)
 }
@@ -74,12 +74,13 @@ fn draw_rod(edit canvas: Canvas, rod: Rod, side: Side) {
   canvas.draw_line(spot(rod.pivot, 0), spot(rod.tip.column, rod.tip.row), ink_of(side))
 }
 
-pub fn draw(pond: Pond, has_color: Bool) -> List<Text> {
+// Marks the squares that are in reach of `side`.
+pub fn draw(pond: Pond, side: Side, has_color: Bool) -> List<Text> {
   var canvas = Canvas.new(pond_width + key_width, spot(0, 0).y + 1)
   draw_edges(edit canvas)
-  draw_key(edit canvas, pond)
+  draw_key(edit canvas, pond, side)
   for square in all_squares {
-    (mark, ink) = square_mark(pond, square) else continue
+    (mark, ink) = square_mark(pond, side, square) else continue
     center = spot(square.column, square.row)
     canvas.write(Spot { x: center.x - mark.char_count() / 2, y: center.y }, mark, ink)
   }

@@ -1,7 +1,7 @@
 import ./helpers { played, wander }
 
 test "the picture shows rods, rice and reach" {
-  expect draw(played("2e3 Yg4 2b6 Xb2 3k3 Yf5 3k6"), false) == [
+  expect draw(played("2e3 Yg4 2b6 Xb2 3k3 Yf5 3k6"), :human, false) == [
     "    a    b    c    d    e    f    g    h    i    j    k",
     "6   2   (2)   2    2    2    ·    ·    3    3    3   (3)    ψ your rice: 13",
     "          ⠱⡀                                         ⡸      # its rice:  8",
@@ -21,9 +21,13 @@ test "the picture shows rods, rice and reach" {
 
 test "each square is marked with its puppet, its rice, or just the farmers that can move to it" (
   choices: List<u8>,
+  side: Side,
 ) {
   pond = wander(choices)
-  lines = draw(pond, false)
+  lines = draw(pond, side, false)
+  expect lines[4].ends_with(
+    if side == :human { " 2 in reach of (2)" } else { " Y in reach of [Y]" }
+  )
   for square in all_squares {
     around = lines[13 - 2 * square.row].pad_end(80)
       .char_list()[3 + 5 * square.column..6 + 5 * square.column]
@@ -43,7 +47,7 @@ test "each square is marked with its puppet, its rice, or just the farmers that 
         false
       }
 
-      if farmer.side == :human and is_playable { expected.add(farmer.label) }
+      if farmer.side == side and is_playable { expected.add(farmer.label) }
       if pond.rod(farmer).tip == square { expected = puppet_mark(farmer) }
     }
 
@@ -53,8 +57,8 @@ test "each square is marked with its puppet, its rice, or just the farmers that 
 
 test "color changes nothing else, and ends with its line" (choices: List<u8>) {
   pond = wander(choices)
-  plain = draw(pond, false)
-  for i, line in draw(pond, true) {
+  plain = draw(pond, :human, false)
+  for i, line in draw(pond, :human, true) {
     var bare = copy line, last_code = "0m"
     for ink in Ink.all { bare = bare.replace("\u{1b}[0;{ink.color_code}m", "") }
     expect bare.replace("\u{1b}[0m", "").trim_end() == plain[i]
@@ -189,9 +193,9 @@ test "every rod that there could be is drawn from its pivot to its puppet" {
 test "the six rods and the score are shown as they are, all through a game" (choices: [u8; 40]) {
   for length in 0..=choices.size by 4 {
     pond = wander(choices[..length])
-    expect_rods(draw(pond, true), Farmer.all.map(farmer => (pond.rod(farmer), farmer.side)))
+    expect_rods(draw(pond, :human, true), Farmer.all.map(farmer => (pond.rod(farmer), farmer.side)))
 
-    lines = draw(pond, false)
+    lines = draw(pond, :human, false)
     yours = all_squares.count(square => pond.planter(square) == :human)
     its = all_squares.count(square => pond.planter(square) == :computer)
     expect lines[1].ends_with(" ψ your rice: {yours}")
@@ -202,7 +206,7 @@ test "the six rods and the score are shown as they are, all through a game" (cho
 
 test "rice and puppets are in their side's color" (choices: List<u8>) {
   pond = wander(choices)
-  glyphs = draw(pond, true).map(line => read_glyphs(line))
+  glyphs = draw(pond, :human, true).map(line => read_glyphs(line))
   for square in all_squares {
     standing_here = Farmer.all.first_where(farmer => pond.rod(farmer).tip == square)
     side = (standing_here?.side else pond.planter(square)) else continue
