@@ -5,25 +5,35 @@ import ./pond { Farmer }
 
 pub type Command =
   | move(Farmer?, Square)  // The farmer is none if the player named only the square.
+  | try_move(Farmer?, Square)
+  | trial
+  | drop
   | look
   | help
   | quit
+
+fn parse_move(text: Str) -> (Farmer?, Square)? {
+  for farmer in Farmer.all {
+    if text.strip_prefix(farmer.label.lower_ascii()) is some(rest) {
+      return (farmer, try square_named(rest))
+    }
+  }
+
+  (none, try square_named(text))
+}
 
 // Case and spaces don't matter.
 pub fn parse(line: Str) -> Command? {
   text = unicode.words(line).join("").lower_ascii()
   match text[..] {
-    "" | "look" => return :look
-    "help" | "?" => return :help
-    "quit" | "q" => return :quit
-    else => {}
-  }
-
-  for farmer in Farmer.all {
-    if text.strip_prefix(farmer.label.lower_ascii()) is some(rest) {
-      return :move(farmer, try square_named(rest))
+    "try" => :trial
+    "drop" => :drop
+    "" | "look" => :look
+    "help" | "?" => :help
+    "quit" | "q" => :quit
+    else => {
+      (named, to) = try parse_move(text.trim_prefix("try"))
+      if text.starts_with("try") { :try_move(named, to) } else { :move(named, to) }
     }
   }
-
-  :move(none, try square_named(text))
 }

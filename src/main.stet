@@ -1,13 +1,14 @@
 import cli
 import io
 import random
-import ./command
-import ./game { Game, has_move }
+import ./command { Command }
+import ./game { Game, Position, has_move }
 import ./geometry { Square }
 import ./narration
 import ./opponent { Level }
 import ./picture
 import ./pond { Farmer, Move, Pond, Side, is_outcome }
+import ./trial { Trial }
 
 // Rods Beneath the Pond: a rice-planting contest for water puppets.
 data Options {
@@ -33,7 +34,9 @@ claim before opponent.choose(_, _, level, _) {
 
 // The player's farmers only make the moves that the player asks for.
 claim before Game.play(_, move) {
-  if move.farmer.side == :human { last ask_for_move returned some(asked) and asked == move }
+  if move.farmer.side == :human {
+    last ask_for_move returned some(:move(asked)) and asked == move
+  }
 }
 
 // The computer's farmers only make the moves that its search chose, for the pond as it is.
@@ -49,7 +52,7 @@ claim before narration.describe_result(pond) {
 }
 
 const help: Str = embed "help.txt"
-const how_to_move = "Type a farmer and a square, as in 2 e3, or else look, help or quit."
+const how_to_move = "Type a farmer and a square, as in 2 e3, or else try 2 e3, look, help or quit."
 
 // Why a typed move can't be made.
 type Objection { message: Text }
@@ -64,39 +67,39 @@ fn show_pond(pond: Pond, side: Side, has_color: Bool) {
   Console.print("")
 }
 
-fn only_farmer_in_reach(pond: Pond, to: Square) -> Farmer {
-  able = Farmer.all.filter(farmer => farmer.side == :human and pond.can_reach(Move { farmer, to }))
+fn only_farmer_in_reach(pond: Pond, side: Side, to: Square) -> Farmer {
+  able = Farmer.all.filter(farmer => farmer.side == side and pond.can_reach(Move { farmer, to }))
   if able is [farmer] { return farmer }
   if able.is_empty() {
-    fail Objection { message: "None of your farmers can reach {to.name()}." }
+    whose = if side == :human { "your" } else { "the computer's" }
+    fail Objection { message: "None of {whose} farmers can reach {to.name()}." }
   }
 
   choices = able.map(farmer => "{farmer.label} {to.name()}").join(" or ")
   fail Objection { message: "Which farmer? Type {choices}." }
 }
 
-// A square alone makes a move exactly when just one of the player's farmers can reach it.
-spec fn is_playable(pond: Pond, named: Farmer?, to: Square) -> Bool {
+// A square alone makes a move exactly when just one of the side's farmers can reach it.
+spec fn is_playable(pond: Pond, side: Side, named: Farmer?, to: Square) -> Bool {
   if named is some(farmer) {
-    return farmer.side == :human and pond.can_reach(Move { farmer, to })
+    return farmer.side == side and pond.can_reach(Move { farmer, to })
   }
 
-  Farmer.all.count(farmer => farmer.side == :human and pond.can_reach(Move { farmer, to })) == 1
+  Farmer.all.count(farmer => farmer.side == side and pond.can_reach(Move { farmer, to })) == 1
 }
 
-fn human_move(pond: Pond, named: Farmer?, to: Square) -> Move {
+// The move that the player typed for `side`, in the real game or in a trial.
+fn typed_move(pond: Pond, side: Side, named: Farmer?, to: Square) -> Move {
   claim if succeeds {
-    result.farmer.side == :human and result.to == to and pond.can_reach(result)
+    result.farmer.side == side and result.to == to and pond.can_reach(result)
   }
 
-  claim succeeds == is_playable(pond, named, to)
+  claim succeeds == is_playable(pond, side, named, to)
   claim if succeeds and named is some(farmer) { result.farmer == farmer }
 
-  move = Move { farmer: named else only_farmer_in_reach(pond, to), to }
-  if move.farmer.side != :human {
-    fail Objection {
-      message: "{move.farmer.label} is the computer's farmer. Yours are 1, 2 and 3.",
-    }
+  move = Move { farmer: named else only_farmer_in_reach(pond, side, to), to }
+  if move.farmer.side != side {
+    fail Objection { message: narration.describe_wrong_side(move.farmer) }
   }
 
   if pond.refusal(move) is some(reason) {
@@ -111,20 +114,31 @@ fn show_choices(pond: Pond, has_color: Bool) {
   print_all(narration.describe_reach(pond, :human))
 }
 
-// Asks until it gets a legal move. Returns none if the player quits or the input ends.
-fn ask_for_move(pond: Pond, edit input: io.Reader, has_color: Bool) -> Move? {
-  claim if succeeds and result is some(move) { move.farmer.side == :human and pond.can_reach(move) }
+// What the player does on their turn: a real move, or a trial that begins with this command.
+type Answer = move(Move) | trial(Command)
+
+// Asks until it gets a legal move or a trial. Returns none if the player quits or the input ends.
+fn ask_for_move(pond: Pond, edit input: io.Reader, has_color: Bool) -> Answer? {
+  claim if succeeds and result is some(:move(move)) {
+    move.farmer.side == :human and pond.can_reach(move)
+  }
 
   // The move is the one that was typed last.
-  claim if succeeds and result is some(move) {
+  claim if succeeds and result is some(:move(move)) {
     last command.parse returned some(:move(named, to))
       and move.to == to
       and (named is none or named == move.farmer)
   }
 
+  // A trial only begins with the command that was typed last.
+  claim if succeeds and result is some(:trial(first)) {
+    last command.parse returned some(typed) and typed == first and typed is not :move(_, _)
+  }
+
   // It never asks again after a good move.
   claim before io.Reader.read_line(_, _) {
-    not (last command.parse returned some(:move(named, to)) and is_playable(pond, named, to))
+    not (last command.parse returned some(:move(named, to))
+      and is_playable(pond, :human, named, to))
   }
 
   // The player only leaves by quitting, or by ending the input.
@@ -136,18 +150,72 @@ fn ask_for_move(pond: Pond, edit input: io.Reader, has_color: Bool) -> Move? {
   loop {
     Console.print("Your move?")
     line = try input.read_line()
-    match command.parse(line.utf8_lossy()) {
-      some(:move(named, to)) => {
-        return human_move(pond, named, to) catch Objection { message } {
+    typed = command.parse(line.utf8_lossy()) else {
+      Console.print(how_to_move)
+      continue
+    }
+
+    match typed {
+      :move(named, to) => {
+        move = typed_move(pond, :human, named, to) catch Objection { message } {
           Console.print(message)
           continue
         }
+
+        return :move(move)
       }
-      some(:look) => show_choices(pond, has_color)
+      :trial | :try_move(_, _) => return :trial(typed)
+      :drop => Console.print("There's no trial. Type try to begin one.")
+      :look => show_choices(pond, has_color)
+      :help => Console.print(help)
+      :quit => return none
+    }
+  }
+}
+
+fn show_trial(position: Position, has_color: Bool) {
+  show_pond(position.pond, position.turn else :human, has_color)
+  print_all(narration.describe_reach(position.pond, :human))
+  print_all(narration.describe_reach(position.pond, :computer))
+}
+
+fn try_move(edit trial: Trial, move: Move, has_color: Bool) {
+  proved require trial.position().allows(move)
+
+  before = trial.position().pond
+  trial.play(move) catch _ { panic("the move has passed the reach test") }
+  Console.print("Tried: {narration.describe_move(before, move, trial.position().pond).join("\n")}")
+  show_trial(trial.position(), has_color)
+}
+
+fn try_typed_move(edit trial: Trial, named: Farmer?, to: Square, has_color: Bool) {
+  side = trial.position().turn else return
+  move = typed_move(trial.position().pond, side, named, to) catch Objection { message } {
+    Console.print(message)
+    return
+  }
+
+  try_move(edit trial, move, has_color)
+}
+
+// Runs a trial, from the command that began it. Returns false if the player quits or the input
+// ends.
+fn run_trial(start: Position, first: Command, edit input: io.Reader, has_color: Bool) -> Bool {
+  var trial = Trial.new(start), typed: Command? = first
+  loop {
+    match typed {
+      some(:move(named, to) | :try_move(named, to)) =>
+        try_typed_move(edit trial, named, to, has_color)
+      some(:drop) => return true
+      some(:trial | :look) => show_trial(trial.position(), has_color)
       some(:help) => Console.print(help)
-      some(:quit) => return none
+      some(:quit) => return false
       none => Console.print(how_to_move)
     }
+
+    Console.print(narration.trial_prompt(trial.moves.size, trial.position().turn))
+    line = input.read_line() else return false
+    typed = command.parse(line.utf8_lossy())
   }
 }
 
@@ -156,7 +224,9 @@ fn play(options: Options, has_color: Bool) {
 
   // It's played through to its result, unless the player leaves.
   claim if succeeds {
-    narration.describe_result called or last ask_for_move returned none
+    narration.describe_result called
+      or last ask_for_move returned none
+      or last run_trial returned false
   }
 
   // Both players' moves are legal, so the game never refuses one.
@@ -170,9 +240,19 @@ fn play(options: Options, has_color: Bool) {
   var input = io.stdin(), last_side: Side? = none
   while game.position.turn is some(side) {
     move = match side {
-      :human => ask_for_move(game.position.pond, edit input, has_color) else {
-        Console.print("You leave the rehearsal, with the game unfinished.")
-        return
+      :human => {
+        answer = ask_for_move(game.position.pond, edit input, has_color)
+        if answer is some(:trial(first))
+            and run_trial(game.position, first, edit input, has_color) {
+          continue
+        }
+
+        some(:move(asked)) = answer else {
+          Console.print("You leave the rehearsal, with the game unfinished.")
+          return
+        }
+
+        asked
       }
       :computer => opponent.choose(game.position.pond, side, options.level, edit rng)
         else panic("a side only gets a turn if it has a move")

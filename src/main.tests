@@ -37,7 +37,9 @@ table Mistake | line: Str | reply: Str {
   rival       | "x c2"    | "X is the computer's farmer. Yours are 1, 2 and 3."
   ambiguous   | "c3"      | "Which farmer? Type 1 c3 or 2 c3."
   nobody      | "f6"      | "None of your farmers can reach f6."
-  nonsense    | "2 e9"    | "Type a farmer and a square, as in 2 e3, or else look, help or quit."
+  bad_try     | "try e9"  | "Type a farmer and a square, as in 2 e3, or else try 2 e3, look, help or quit."
+  drop        | "drop"    | "There's no trial. Type try to begin one."
+  nonsense    | "2 e9"    | "Type a farmer and a square, as in 2 e3, or else try 2 e3, look, help or quit."
 }
 
 test "a mistake is explained, and costs nothing" with scenarios {
@@ -48,7 +50,7 @@ test "a mistake is explained, and costs nothing" with scenarios {
 }
 
 test "a blocked move names the rod in its way" {
-  expect human_move(played("1a3 Xc4"), :one, at("d3")) fails Objection {
+  expect typed_move(played("1a3 Xc4"), :human, :one, at("d3")) fails Objection {
     message: "1 can't move to d3: the rod of X is in the way.",
   }
 }
@@ -139,5 +141,45 @@ test "it answers as it goes, in color only on a terminal that wants it" with sce
     expect plain.wait_for_exit(1s) == 0
     expect not plain.stdout().contains("\u{1b}")
     expect not transcript("", "").contains("\u{1b}")
+  })
+}
+
+// Each has a command line, and then all that's printed, with "> " before the lines that are typed.
+const sessions = embed "sessions/"
+
+test "the owner's sessions are played out to the letter" with scenarios {
+  (_, bytes) = sessions[each(0..sessions.size)]
+  lines = bytes.utf8_lossy().lines().map(line => "{line}\n")
+  input = lines.filter(line => line.starts_with("> ")).map(line => copy line[2..]).join("")
+  stdout = lines[1..].filter(line => not line.starts_with("> ")).join("")
+  with_tool(() => {
+    run = run_command(lines[0].trim_prefix("$ rods ").trim(), input: input)
+    expect run.exit_code == 0 and run.stderr == ""
+    expect run.stdout == stdout
+  })
+}
+
+const your_prompt = "Trial after 0 moves. Your move, or hint, back, keep or drop?\n"
+const its_prompt = "Trial after 1 move. The computer's move, or hint, back, keep or drop?\n"
+
+test "a trial stays begun if its first move is refused" with scenarios {
+  with_tool(() => {
+    expect replies("try 2 e4\n") == ["{Mistake.far.reply}\n{your_prompt}{farewell}"]
+  })
+}
+
+test "in a trial, a square alone means the due side's farmer" with scenarios {
+  with_tool(() => {
+    expect replies("try e3\nc4\n") == replies("try 2 e3\nX c4\n")
+    expect replies("try e3\ni3\n")[0]
+      .ends_with("{its_prompt}Which farmer? Type Y i3 or Z i3.\n{its_prompt}{farewell}")
+  })
+}
+
+test "try, help and quit within a trial" with scenarios {
+  with_tool(() => {
+    expect replies("try e3\ntry\ntry c4\n") == replies("try e3\nlook\nc4\n")
+    expect replies("try\nhelp\n")[0].ends_with("{your_prompt}{help}\n{your_prompt}{farewell}")
+    expect replies("try e3\nquit\ndrop\n") == replies("try e3\n")
   })
 }

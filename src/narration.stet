@@ -57,6 +57,13 @@ pub fn describe_refusal(move: Move, reason: Refusal) -> Text {
   "{move.farmer.label} can't move to {move.to.name()}: {why}."
 }
 
+pub fn describe_wrong_side(farmer: Farmer) -> Text {
+  match farmer.side {
+    :computer => "{farmer.label} is the computer's farmer. Yours are 1, 2 and 3."
+    :human => "{farmer.label} is your farmer. The computer's are X, Y and Z."
+  }
+}
+
 // Lists where each of a side's farmers could go if it moved next.
 pub fn describe_reach(pond: Pond, side: Side) -> List<Text> {
   Farmer.all.filter(farmer => farmer.side == side).map(farmer => {
@@ -68,6 +75,16 @@ pub fn describe_reach(pond: Pond, side: Side) -> List<Text> {
 
     "{puppet_mark(farmer)} at {pond.rod(farmer).tip.name()} {options}"
   })
+}
+
+pub fn trial_prompt(move_count: Int, due: Side?) -> Text {
+  question = match due {
+    some(:human) => "Your move, or hint, back, keep or drop?"
+    some(:computer) => "The computer's move, or hint, back, keep or drop?"
+    none => "Nobody can move. Back, keep or drop?"
+  }
+
+  "Trial after {move_count.with_noun("move", "moves")}. {question}"
 }
 
 pub fn describe_result(pond: Pond) -> Text {

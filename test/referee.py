@@ -19,7 +19,7 @@ HUMAN, COMPUTER = "123", "XYZ"
 DIRECTIONS = [(x, y) for x in (-1, 0, 1) for y in (-1, 0, 1) if x or y]
 SQUARES = [(x, y) for x in range(11) for y in range(1, 7)]
 NEWS = {"free": "is free again.", "pinned": "is pinned!", "stranded": "is stranded in the rice."}
-HOW_TO_MOVE = "Type a farmer and a square, as in 2 e3, or else look, help or quit."
+HOW_TO_MOVE = "Type a farmer and a square, as in 2 e3, or else try 2 e3, look, help or quit."
 
 changes_seen, reasons_seen = set(), set()
 
