@@ -7,6 +7,7 @@ pub type Command =
   | move(Farmer?, Square)  // The farmer is none if the player named only the square.
   | try_move(Farmer?, Square)
   | trial
+  | back
   | drop
   | look
   | help
@@ -27,6 +28,7 @@ pub fn parse(line: Str) -> Command? {
   text = unicode.words(line).join("").lower_ascii()
   match text[..] {
     "try" => :trial
+    "back" => :back
     "drop" => :drop
     "" | "look" => :look
     "help" | "?" => :help

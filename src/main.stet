@@ -165,7 +165,7 @@ fn ask_for_move(pond: Pond, edit input: io.Reader, has_color: Bool) -> Answer? {
         return :move(move)
       }
       :trial | :try_move(_, _) => return :trial(typed)
-      :drop => Console.print("There's no trial. Type try to begin one.")
+      :back | :drop => Console.print("There's no trial. Type try to begin one.")
       :look => show_choices(pond, has_color)
       :help => Console.print(help)
       :quit => return none
@@ -206,6 +206,11 @@ fn run_trial(start: Position, first: Command, edit input: io.Reader, has_color: 
     match typed {
       some(:move(named, to) | :try_move(named, to)) =>
         try_typed_move(edit trial, named, to, has_color)
+      some(:back) => if trial.take_back() {
+        show_trial(trial.position(), has_color)
+      } else {
+        Console.print("There's nothing to take back.")
+      }
       some(:drop) => return true
       some(:trial | :look) => show_trial(trial.position(), has_color)
       some(:help) => Console.print(help)

@@ -38,6 +38,7 @@ table Mistake | line: Str | reply: Str {
   ambiguous   | "c3"      | "Which farmer? Type 1 c3 or 2 c3."
   nobody      | "f6"      | "None of your farmers can reach f6."
   bad_try     | "try e9"  | "Type a farmer and a square, as in 2 e3, or else try 2 e3, look, help or quit."
+  back        | "back"    | "There's no trial. Type try to begin one."
   drop        | "drop"    | "There's no trial. Type try to begin one."
   nonsense    | "2 e9"    | "Type a farmer and a square, as in 2 e3, or else try 2 e3, look, help or quit."
 }
