@@ -8,6 +8,7 @@ pub type Command =
   | try_move(Farmer?, Square)
   | trial
   | back
+  | keep
   | drop
   | look
   | help
@@ -29,6 +30,7 @@ pub fn parse(line: Str) -> Command? {
   match text[..] {
     "try" => :trial
     "back" => :back
+    "keep" => :keep
     "drop" => :drop
     "" | "look" => :look
     "help" | "?" => :help

@@ -32,10 +32,13 @@ claim before opponent.choose(_, _, level, _) {
   any cli.read<Options>(_, _, _, _, _) returned options { level == options.level }
 }
 
-// The player's farmers only make the moves that the player asks for.
+// The player's farmers only make the moves that the player asks for, or keeps from a trial.
 claim before Game.play(_, move) {
   if move.farmer.side == :human {
-    last ask_for_move returned some(:move(asked)) and asked == move
+    (last ask_for_move returned some(:move(asked)) and asked == move)
+      or (last ask_for_move returned some(:trial(_))
+        and last run_trial returned some(kept)
+        and kept.has(move))
   }
 }
 
@@ -165,7 +168,7 @@ fn ask_for_move(pond: Pond, edit input: io.Reader, has_color: Bool) -> Answer? {
         return :move(move)
       }
       :trial | :try_move(_, _) => return :trial(typed)
-      :back | :drop => Console.print("There's no trial. Type try to begin one.")
+      :back | :keep | :drop => Console.print("There's no trial. Type try to begin one.")
       :look => show_choices(pond, has_color)
       :help => Console.print(help)
       :quit => return none
@@ -198,9 +201,14 @@ fn try_typed_move(edit trial: Trial, named: Farmer?, to: Square, has_color: Bool
   try_move(edit trial, move, has_color)
 }
 
-// Runs a trial, from the command that began it. Returns false if the player quits or the input
-// ends.
-fn run_trial(start: Position, first: Command, edit input: io.Reader, has_color: Bool) -> Bool {
+// Runs a trial, from the command that began it, and returns the moves to make in the real game.
+// Returns none if the player quits or the input ends.
+fn run_trial(
+  start: Position,
+  first: Command,
+  edit input: io.Reader,
+  has_color: Bool,
+) -> List<Move>? {
   var trial = Trial.new(start), typed: Command? = first
   loop {
     match typed {
@@ -211,16 +219,26 @@ fn run_trial(start: Position, first: Command, edit input: io.Reader, has_color: 
       } else {
         Console.print("There's nothing to take back.")
       }
-      some(:drop) => return true
+      some(:keep) => return trial.moves_to_keep()
+      some(:drop) => return List<Move>()
       some(:trial | :look) => show_trial(trial.position(), has_color)
       some(:help) => Console.print(help)
-      some(:quit) => return false
+      some(:quit) => return none
       none => Console.print(how_to_move)
     }
 
     Console.print(narration.trial_prompt(trial.moves.size, trial.position().turn))
-    line = input.read_line() else return false
+    line = try input.read_line()
     typed = command.parse(line.utf8_lossy())
+  }
+}
+
+// The moves that the player really makes. There are none if a trial ends with nothing kept, and
+// several if it's kept while the computer is being passed over. Returns none if the player leaves.
+fn take_turn(position: Position, edit input: io.Reader, has_color: Bool) -> List<Move>? {
+  match try ask_for_move(position.pond, edit input, has_color) {
+    :move(move) => [move]
+    :trial(first) => run_trial(position, first, edit input, has_color)
   }
 }
 
@@ -231,7 +249,7 @@ fn play(options: Options, has_color: Bool) {
   claim if succeeds {
     narration.describe_result called
       or last ask_for_move returned none
-      or last run_trial returned false
+      or last run_trial returned none
   }
 
   // Both players' moves are legal, so the game never refuses one.
@@ -244,33 +262,27 @@ fn play(options: Options, has_color: Bool) {
   var rng = random.new(options.seed else Random.below(Int.max_value()))
   var input = io.stdin(), last_side: Side? = none
   while game.position.turn is some(side) {
-    move = match side {
-      :human => {
-        answer = ask_for_move(game.position.pond, edit input, has_color)
-        if answer is some(:trial(first))
-            and run_trial(game.position, first, edit input, has_color) {
-          continue
-        }
-
-        some(:move(asked)) = answer else {
-          Console.print("You leave the rehearsal, with the game unfinished.")
-          return
-        }
-
-        asked
+    moves: List<Move> = match side {
+      :human => take_turn(game.position, edit input, has_color) else {
+        Console.print("You leave the rehearsal, with the game unfinished.")
+        return
       }
-      :computer => opponent.choose(game.position.pond, side, options.level, edit rng)
-        else panic("a side only gets a turn if it has a move")
+      :computer => [
+        opponent.choose(game.position.pond, side, options.level, edit rng)
+          else panic("a side only gets a turn if it has a move"),
+      ]
     }
 
-    before = copy game.position.pond
-    game.play(move) catch _ { panic("both players' moves have passed the reach test") }
-    print_all(narration.describe_move(before, move, game.position.pond))
-    if game.position.turn == side and last_side != side {
-      Console.print(narration.describe_pass(side.rival()))
-    }
+    for move in moves {
+      before = copy game.position.pond
+      game.play(move) catch _ { panic("both players' moves have passed the reach test") }
+      print_all(narration.describe_move(before, move, game.position.pond))
+      if game.position.turn == side and last_side != side {
+        Console.print(narration.describe_pass(side.rival()))
+      }
 
-    last_side = side
+      last_side = side
+    }
   }
 
   show_pond(game.position.pond, :human, has_color)

@@ -39,6 +39,7 @@ table Mistake | line: Str | reply: Str {
   nobody      | "f6"      | "None of your farmers can reach f6."
   bad_try     | "try e9"  | "Type a farmer and a square, as in 2 e3, or else try 2 e3, look, help or quit."
   back        | "back"    | "There's no trial. Type try to begin one."
+  keep        | "keep"    | "There's no trial. Type try to begin one."
   drop        | "drop"    | "There's no trial. Type try to begin one."
   nonsense    | "2 e9"    | "Type a farmer and a square, as in 2 e3, or else try 2 e3, look, help or quit."
 }
@@ -182,5 +183,15 @@ test "try, help and quit within a trial" with scenarios {
     expect replies("try e3\ntry\ntry c4\n") == replies("try e3\nlook\nc4\n")
     expect replies("try\nhelp\n")[0].ends_with("{your_prompt}{help}\n{your_prompt}{farewell}")
     expect replies("try e3\nquit\ndrop\n") == replies("try e3\n")
+  })
+}
+
+test "only keep makes a tried move, and only one that still stands" with scenarios {
+  with_tool(() => {
+    expect replies("try e3\nc4\nkeep\n")[0].ends_with(replies("e3\n")[0])
+    for ending in ["", "quit\n", "drop\n", "back\nkeep\n", "drop\nkeep\n", "drop\ntry\nkeep\n"] {
+      expect moves_told(transcript("", "try e3\n{ending}"))
+        == ["Tried: Your 2 glides from e1 to e3, and plants 2 squares."]
+    }
   })
 }
