@@ -7,6 +7,7 @@ pub type Command =
   | move(Farmer?, Square)  // The farmer is none if the player named only the square.
   | try_move(Farmer?, Square)
   | trial
+  | hint
   | back
   | keep
   | drop
@@ -29,6 +30,7 @@ pub fn parse(line: Str) -> Command? {
   text = unicode.words(line).join("").lower_ascii()
   match text[..] {
     "try" => :trial
+    "hint" => :hint
     "back" => :back
     "keep" => :keep
     "drop" => :drop

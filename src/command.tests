@@ -11,10 +11,11 @@ expect parse(each("2", "e", "e0", "e7", "l1", "4 e3", "2 e33", "2 e3 e4", "é3",
 
 expect parse(each("try", " TRY ")) == :trial
 expect parse(each("try e3", "TryE3")) == :try_move(none, at("e3"))
+expect parse("hint") == :hint
 expect parse("back") == :back
 expect parse("keep") == :keep
 expect parse("Drop") == :drop
-expect parse(each("try 2", "try 2 e9", "try try e3", "try look", "2 e3 try")) is none
+expect parse(each("try 2", "try 2 e9", "try try e3", "try look", "try hint", "2 e3 try")) is none
 
 test "every move reads back" (farmer: Farmer, to: Square) {
   expect parse("try {farmer.label} {to.name()}") == :try_move(farmer, to)

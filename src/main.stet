@@ -167,7 +167,7 @@ fn ask_for_move(pond: Pond, edit input: io.Reader, has_color: Bool) -> Answer? {
 
         return :move(move)
       }
-      :trial | :try_move(_, _) => return :trial(typed)
+      :trial | :try_move(_, _) | :hint => return :trial(typed)
       :back | :keep | :drop => Console.print("There's no trial. Type try to begin one.")
       :look => show_choices(pond, has_color)
       :help => Console.print(help)
@@ -201,11 +201,23 @@ fn try_typed_move(edit trial: Trial, named: Farmer?, to: Square, has_color: Bool
   try_move(edit trial, move, has_color)
 }
 
+fn try_hint(edit trial: Trial, level: Level, rng: random.Rng, has_color: Bool) {
+  side = trial.position().turn else return
+
+  // A hint draws from a copy, so the real game's random choices stay as they would have been.
+  var spare = copy rng
+  move = opponent.choose(trial.position().pond, side, level, edit spare)
+    else panic("a side only gets a turn if it has a move")
+  try_move(edit trial, move, has_color)
+}
+
 // Runs a trial, from the command that began it, and returns the moves to make in the real game.
 // Returns none if the player quits or the input ends.
 fn run_trial(
   start: Position,
   first: Command,
+  level: Level,
+  rng: random.Rng,
   edit input: io.Reader,
   has_color: Bool,
 ) -> List<Move>? {
@@ -214,6 +226,7 @@ fn run_trial(
     match typed {
       some(:move(named, to) | :try_move(named, to)) =>
         try_typed_move(edit trial, named, to, has_color)
+      some(:hint) => try_hint(edit trial, level, rng, has_color)
       some(:back) => if trial.take_back() {
         show_trial(trial.position(), has_color)
       } else {
@@ -235,10 +248,16 @@ fn run_trial(
 
 // The moves that the player really makes. There are none if a trial ends with nothing kept, and
 // several if it's kept while the computer is being passed over. Returns none if the player leaves.
-fn take_turn(position: Position, edit input: io.Reader, has_color: Bool) -> List<Move>? {
+fn take_turn(
+  position: Position,
+  level: Level,
+  rng: random.Rng,
+  edit input: io.Reader,
+  has_color: Bool,
+) -> List<Move>? {
   match try ask_for_move(position.pond, edit input, has_color) {
     :move(move) => [move]
-    :trial(first) => run_trial(position, first, edit input, has_color)
+    :trial(first) => run_trial(position, first, level, rng, edit input, has_color)
   }
 }
 
@@ -263,7 +282,7 @@ fn play(options: Options, has_color: Bool) {
   var input = io.stdin(), last_side: Side? = none
   while game.position.turn is some(side) {
     moves: List<Move> = match side {
-      :human => take_turn(game.position, edit input, has_color) else {
+      :human => take_turn(game.position, options.level, rng, edit input, has_color) else {
         Console.print("You leave the rehearsal, with the game unfinished.")
         return
       }

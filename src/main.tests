@@ -69,7 +69,8 @@ fn reply_to(opening: Str, level: Level, seed: Int) -> Text {
   narration.describe_move(played(opening), reply, pond)[0]
 }
 
-test "each level is played when it's asked for, and normal is the default" with scenarios {
+test "each level is played and hinted when it's asked for, and normal is the default"
+    with scenarios {
   set_time_limit(120s)
   seed = 1
   [easy, normal, hard] =
@@ -85,6 +86,8 @@ test "each level is played when it's asked for, and normal is the default" with 
       ("", normal),
     ] {
       expect moves_told(run_command("--seed {seed} {option}", input: "1 c3\n").stdout)[1] == reply
+      hinted = run_command("--seed {seed} {option}", input: "try 1 c3\nhint\n").stdout
+      expect moves_told(hinted)[1] == "Tried: {reply}"
     }
   })
 }
@@ -193,5 +196,45 @@ test "only keep makes a tried move, and only one that still stands" with scenari
       expect moves_told(transcript("", "try e3\n{ending}"))
         == ["Tried: Your 2 glides from e1 to e3, and plants 2 squares."]
     }
+  })
+}
+
+test "a hint for the player is the computer's choice in their place, each time" with scenarios {
+  seed = each(0..5)
+  var rng = random.new(seed), pond = Pond.new()
+  choice = opponent.choose(pond, :human, :easy, edit rng) else panic("there's a move")
+  pond.play(choice)
+  told = narration.describe_move(Pond.new(), choice, pond)[0]
+  with_tool(() => {
+    output = run_command("--level easy --seed {seed}", input: "hint\nback\nhint\nkeep\n").stdout
+    expect moves_told(output)[..3] == ["Tried: {told}", "Tried: {told}", told]
+  })
+}
+
+table Aside | line: Str {
+  hint      | "hint"
+  back      | "back"
+  look      | "try"
+  yours     | "try 2 f2"
+  its       | "y g2"
+  square    | "j2"
+  nonsense  | "undo"
+}
+
+fn real_moves(output: Str) -> List<Text> {
+  moves_told(output).filter(line => not line.starts_with("Tried: "))
+}
+
+test "trials between the real moves don't change the game" (seed: u8, asides: [[Aside; 4]; 3])
+    with scenarios {
+  var plain = "", studied = ""
+  for i, real in ["1 a2\n", "2 e2\n", "3 i2\n"] {
+    plain.add(real)
+    studied.add("try\n{asides[i].map(aside => "{aside.line}\n").join("")}drop\n{real}")
+  }
+
+  with_tool(() => {
+    expect real_moves(run_command("--level easy --seed {seed}", input: studied).stdout)
+      == moves_told(run_command("--level easy --seed {seed}", input: plain).stdout)
   })
 }
