@@ -118,6 +118,10 @@ test "help, look, quit and the end of input" with scenarios {
   })
 }
 
+test "help explains each command of a trial" {
+  expect help.contains("\n  {each("try", "hint", "back", "keep", "drop")} ")
+}
+
 test "typing every move over and over plays a game to its end" with scenarios {
   round =
     ["1", "2", "3"].map(label => all_squares.map(to => "{label}{to.name()}\n").join("")).join("")
