@@ -4,7 +4,9 @@
 The referee follows README.md's rules with geometry of its own: it stops each swing at the instants
 when the order of two rods could first change, and compares their positions in exact fractions.
 It works out each line that should come next, so a line that's missing or extra fails too.
+It also holds trials between its moves, and then plays each game again without them.
 """
+import copy
 import os
 import random
 import re
@@ -12,6 +14,7 @@ import subprocess
 import time
 from fractions import Fraction
 from functools import cache
+from itertools import takewhile
 
 PROGRAM = os.environ["PROGRAM"]
 PIVOTS = dict(zip("1X2Y3Z", range(0, 11, 2)))
@@ -21,7 +24,7 @@ SQUARES = [(x, y) for x in range(11) for y in range(1, 7)]
 NEWS = {"free": "is free again.", "pinned": "is pinned!", "stranded": "is stranded in the rice."}
 HOW_TO_MOVE = "Type a farmer and a square, as in 2 e3, or else try 2 e3, look, help or quit."
 
-changes_seen, reasons_seen = set(), set()
+changes_seen, reasons_seen, trials_seen = set(), set(), set()
 
 
 def name(square):
@@ -30,6 +33,14 @@ def name(square):
 
 def title(farmer):
     return ("Your " if farmer in HUMAN else "The computer's ") + farmer
+
+
+def puppet(farmer):
+    return f"({farmer})" if farmer in HUMAN else f"[{farmer}]"
+
+
+def rival_of(side):
+    return HUMAN if side == COMPUTER else COMPUTER
 
 
 @cache
@@ -98,10 +109,14 @@ class Referee:
         options = {"free": "can reach " + " ".join(sorted(self.paths(farmer))),
                    "pinned": "is pinned by " + ", ".join(blockers),
                    "stranded": "is stranded"}[self.standings[farmer]]
-        return f"({farmer}) at {name(self.tips[farmer])} {options}"
+        return f"{puppet(farmer)} at {name(self.tips[farmer])} {options}"
 
     def moves(self, side):
         return [(farmer, to) for farmer in side for to in sorted(self.paths(farmer))]
+
+    def due_after(self, side):
+        """A side with no move is passed over. It's None if nobody can move."""
+        return next((due for due in (rival_of(side), side) if self.moves(due)), None)
 
     def play(self, farmer, to):
         """Makes the move, which has to be legal, and returns the lines that should tell it."""
@@ -122,14 +137,13 @@ class Referee:
     def score(self, side):
         return sum(farmer in side for farmer in self.rice.values())
 
-    def marks(self):
+    def marks(self, side):
         """Maps each square that isn't open water to what the picture should show there."""
-        reach = {farmer: self.paths(farmer) for farmer in HUMAN}
-        marks = {square: "".join(farmer for farmer in HUMAN if name(square) in reach[farmer])
+        reach = {farmer: self.paths(farmer) for farmer in side}
+        marks = {square: "".join(farmer for farmer in side if name(square) in reach[farmer])
                  for square in SQUARES}
         marks.update((at, "ψ" if farmer in HUMAN else "#") for at, farmer in self.rice.items())
-        marks.update((at, f"({farmer})" if farmer in HUMAN else f"[{farmer}]")
-                     for farmer, at in self.tips.items())
+        marks.update((at, puppet(farmer)) for farmer, at in self.tips.items())
         return {square: mark for square, mark in marks.items() if mark}
 
     def verdict(self):
@@ -155,25 +169,26 @@ class Program:
             line = self.read()
             assert line == expected, f"expected {expected!r}, but got {line!r}"
 
-    def answer(self, line):
-        self.expect("Your move?")
+    def answer(self, line, prompt="Your move?"):
+        self.expect(prompt)
         self.longest_wait = max(self.longest_wait, time.monotonic() - self.typed_at)
         print(line, file=self.process.stdin, flush=True)
         self.typed_at = time.monotonic()
 
 
-def expect_picture(program, referee):
+def expect_picture(program, referee, side=HUMAN):
     """Checks the squares, their labels and the score. src/picture.tests checks the rods."""
     program.expect("")
     lines = [program.read() for _ in range(14)]
     program.expect("")
     shown = {(x, y): re.sub("[ ·\u2800-\u28ff]", "", lines[13 - 2 * y][3 + 5 * x:6 + 5 * x])
              for x, y in SQUARES}
-    assert {square: mark for square, mark in shown.items() if mark} == referee.marks(), lines
+    assert {square: mark for square, mark in shown.items() if mark} == referee.marks(side), lines
     assert lines[0] == "    " + "    ".join("abcdefghijk"), lines
     assert [line[:1] for line in lines[11:0:-2]] == list("123456"), lines
     assert lines[1].endswith(f"your rice: {referee.score(HUMAN)}"), lines
     assert lines[2].endswith(f"its rice:  {referee.score(COMPUTER)}"), lines
+    assert lines[4].endswith("2 in reach of (2)" if side == HUMAN else "Y in reach of [Y]"), lines
 
 
 def expect_choices(program, referee):
@@ -181,20 +196,108 @@ def expect_choices(program, referee):
     program.expect(*map(referee.describe_reach, HUMAN))
 
 
+def expect_chosen_move(program, referee, side, prefix=""):
+    """Takes any legal move of the side's that the program tells, and returns it."""
+    line = program.read()
+    told = re.search(r"(\w) glides from \w\d to (\w\d)", line)
+    assert told and told.groups() in referee.moves(side), line
+    first, *news = referee.play(*told.groups())
+    assert line == prefix + first, line
+    program.expect(*news)
+    return told.groups()
+
+
+def expect_refusal(program, referee, side, farmer, square):
+    to, line = name(square), program.read()
+    if farmer not in side:
+        assert line == (f"{farmer} is your farmer. The computer's are X, Y and Z." if farmer in HUMAN
+                        else f"{farmer} is the computer's farmer. Yours are 1, 2 and 3."), line
+        return
+    replies = {f"{farmer} can't move to {to}: {why}.": why for why in referee.reasons(farmer, square)}
+    assert line in replies, (line, replies)
+    reasons_seen.add(replies[line])
+
+
+def pick_mistake(referee, rng):
+    """Few squares are refused for a rod, so half the time it aims for one that is."""
+    farmer = rng.choice(list(PIVOTS))
+    barred = [square for square in SQUARES
+              if any(why.startswith("the rod of") for why in referee.reasons(farmer, square))]
+    return farmer, rng.choice(barred if barred and rng.random() < 0.5 else SQUARES)
+
+
+def hold_trial(program, real, rng):
+    """Tries moves, hints and mistakes, and takes some back. Returns the moves that it keeps."""
+    states, tried, prompt = [(real, HUMAN)], [], "Your move?"
+    for step in range(rng.choice([1, 3, 8, 15])):
+        referee, due = copy.deepcopy(states[-1])
+        action = rng.choice(["move"] * 4 + ["hint", "mistake", "look"] + ["back"] * 2 * (step > 0))
+        prefix = "try " if step == 0 else rng.choice(["", "try "])
+        wrong = pick_mistake(referee, rng)
+        move, is_shown = None, False
+        if action == "look":
+            program.answer(prefix or "look", prompt)
+            is_shown = True
+        elif action == "back":
+            program.answer("back", prompt)
+            if tried:
+                del states[-1], tried[-1]
+                is_shown = True
+            else:
+                program.expect("There's nothing to take back.")
+        elif due is None:
+            program.answer("hint" if action == "hint" else wrong[0] + name(wrong[1]), prompt)
+            trials_seen.add("nobody can move")
+        elif action == "hint":
+            program.answer("hint", prompt)
+            move = expect_chosen_move(program, referee, due, "Tried: ")
+        elif action == "mistake" and (wrong[0], name(wrong[1])) not in referee.moves(due):
+            program.answer(f"{prefix}{wrong[0]} {name(wrong[1])}", prompt)
+            expect_refusal(program, referee, due, *wrong)
+        else:
+            move = rng.choice(referee.moves(due))
+            is_alone = [to for _, to in referee.moves(due)].count(move[1]) == 1
+            program.answer(prefix + (move[1] if is_alone and step % 2 else " ".join(move)), prompt)
+            first, *news = referee.play(*move)
+            program.expect("Tried: " + first, *news)
+
+        if move:
+            states.append((referee, referee.due_after(due)))
+            tried.append(move)
+            if states[-1][1] == due:
+                trials_seen.add(f"{due} moves again")
+        referee, due = states[-1]
+        if move or is_shown:
+            expect_picture(program, referee, due or HUMAN)
+            program.expect(*map(referee.describe_reach, HUMAN + COMPUTER))
+        prompt = f"Trial after {len(tried)} move{'s' * (len(tried) != 1)}. " + {
+            HUMAN: "Your move, or hint, back, keep or drop?",
+            COMPUTER: "The computer's move, or hint, back, keep or drop?",
+            None: "Nobody can move. Back, keep or drop?"}[due]
+
+    ending = rng.choice(["keep", "drop"])
+    program.answer(ending, prompt)
+    kept = list(takewhile(lambda move: ending == "keep" and move[0] in HUMAN, tried))
+    trials_seen.add(f"{min(len(kept), 2)} kept")
+    return kept
+
+
 def take_human_turn(program, referee, rng):
-    """Sometimes looks again or makes mistakes first, none of which may change the game."""
+    """Sometimes looks again, errs or holds trials first. Returns the moves that it really makes."""
     expect_choices(program, referee)
+    # Only while the computer is stuck can a trial keep several moves, so it holds more of them then.
+    while rng.random() < (0.3 if referee.moves(COMPUTER) else 0.8):
+        if kept := hold_trial(program, referee, rng):
+            return kept
+        expect_choices(program, referee)
+
     moves = referee.moves(HUMAN)
     for _ in range(rng.randrange(6)):
         farmer, square = rng.choice(HUMAN), rng.choice(SQUARES)
         to = name(square)
         if (farmer, to) not in moves:
             program.answer(f"{farmer} {to}")
-            replies = {f"{farmer} can't move to {to}: {why}.": why
-                       for why in referee.reasons(farmer, square)}
-            line = program.read()
-            assert line in replies, (line, replies)
-            reasons_seen.add(replies[line])
+            expect_refusal(program, referee, HUMAN, farmer, square)
     if rng.random() < 0.2:
         program.answer("pass")
         program.expect(HOW_TO_MOVE)
@@ -210,38 +313,29 @@ def take_human_turn(program, referee, rng):
         if len(able) > 1:
             program.expect(f"Which farmer? Type {' or '.join(able)}.")
             program.answer(f"{farmer} {to}")
-    program.expect(*referee.play(farmer, to))
-
-
-def take_computer_turn(program, referee):
-    line = program.read()
-    told = re.match(r"The computer's (\w) glides from \w\d to (\w\d)", line)
-    assert told and told.groups() in referee.moves(COMPUTER), line
-    first, *news = referee.play(*told.groups())
-    assert line == first, line
-    program.expect(*news)
+    return [(farmer, to)]
 
 
 def play_game(level, seed):
     """Returns the longest wait for a prompt, in seconds."""
     rng, referee = random.Random(seed), Referee()
-    due, last = COMPUTER if seed % 2 else HUMAN, None
-    program = Program(["--level", level, "--seed", str(seed)] + ["--second"] * (due == COMPUTER))
+    due, last, kept, played = COMPUTER if seed % 2 else HUMAN, None, [], []
+    arguments = ["--level", level, "--seed", str(seed)] + ["--second"] * (due == COMPUTER)
+    program = Program(arguments)
     program.expect(
         "RODS BENEATH THE POND",
         "Plant more rice than the computer. No rod may touch another, even as it swings.",
         HOW_TO_MOVE)
-    while referee.moves(due):
+    while due:
         if due == HUMAN:
-            take_human_turn(program, referee, rng)
+            move, *kept = kept or take_human_turn(program, referee, rng)
+            program.expect(*referee.play(*move))
         else:
-            take_computer_turn(program, referee)
+            move = expect_chosen_move(program, referee, COMPUTER)
 
-        rival = HUMAN if due == COMPUTER else COMPUTER
-        starts_a_run, last = last != due, due
-        if referee.moves(rival):
-            due = rival
-        elif starts_a_run and referee.moves(due):
+        played.append(move)
+        starts_a_run, last, due = last != due, due, referee.due_after(due)
+        if starts_a_run and due == last:
             # Each run of moves by one side is announced once.
             program.expect(
                 "You have no move, so the computer plays on until you do." if due == COMPUTER
@@ -250,6 +344,11 @@ def play_game(level, seed):
     expect_picture(program, referee)
     program.expect(f"Nobody can move, and the drums stop. {referee.verdict()}")
     assert program.process.stdout.read() == "" and program.process.wait() == 0
+
+    # The same real moves give the same game without the trials.
+    typed = "".join(f"{farmer} {to}\n" for farmer, to in played if farmer in HUMAN)
+    again = subprocess.run([PROGRAM, *arguments], input=typed, capture_output=True, encoding="utf-8")
+    assert re.findall(r"(\w) glides from \w\d to (\w\d)", again.stdout) == played
     return program.longest_wait
 
 
@@ -264,6 +363,9 @@ assert len(changes_seen) == 8, changes_seen
 blockers = {why.split()[3] for why in reasons_seen if why.startswith("the rod of")}
 assert len(reasons_seen) - len(blockers) == 4, reasons_seen
 assert blockers & set(HUMAN) and blockers & set(COMPUTER), reasons_seen
+
+# The trials have to pass over each side, reach a game's end, and keep no move, one and several.
+assert len(trials_seen) == 6, trials_seen
 
 # A huge line is just one more line that isn't understood.
 run = subprocess.run([PROGRAM], input=b"2 e3 " * 2_000_000 + b"\nquit\n", capture_output=True)
