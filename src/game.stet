@@ -67,6 +67,15 @@ pub fn Position.after(self, move: Move) -> Position {
   Position { pond, turn: next_turn(pond, move.farmer.side.rival()) }
 }
 
+// A game could make these moves, one after another.
+pub spec fn allows_all(position: Position, moves: [Move]) -> Bool {
+  decreases moves.size
+
+  first = moves.first() else return true
+  next = position.after(first) catch _ { return false }
+  allows_all(next, moves[1..])
+}
+
 pub fn Game.new(first: Side) -> Game {
   claim result.position.pond == Pond.new() and result.position.turn == first
 

@@ -2,7 +2,7 @@ import cli
 import io
 import random
 import ./command { Command }
-import ./game { Game, Position, has_move }
+import ./game { Game, Position, allows_all, has_move }
 import ./geometry { Square }
 import ./narration
 import ./opponent { Level }
@@ -221,8 +221,14 @@ fn run_trial(
   edit input: io.Reader,
   has_color: Bool,
 ) -> List<Move>? {
+  claim if succeeds and result is some(kept) {
+    allows_all(start, kept) and every move in kept { move.farmer.side == :human }
+  }
+
   var trial = Trial.new(start), typed: Command? = first
   loop {
+    invariant trial.start() == start
+
     match typed {
       some(:move(named, to) | :try_move(named, to)) =>
         try_typed_move(edit trial, named, to, has_color)
@@ -292,7 +298,9 @@ fn play(options: Options, has_color: Bool) {
       ]
     }
 
-    for move in moves {
+    for at, move in moves {
+      invariant allows_all(game.position, moves[at..])
+
       before = copy game.position.pond
       game.play(move) catch _ { panic("both players' moves have passed the reach test") }
       print_all(narration.describe_move(before, move, game.position.pond))

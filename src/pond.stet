@@ -273,6 +273,15 @@ pub fn Pond.standing(self, farmer: Farmer) -> Standing {
   if is_barred { :pinned } else { :stranded }
 }
 
+// A refusal only names the first rod in the way, and there may be more.
+fn Pond.is_barred_by(self, other: Farmer, move: Move) -> Bool {
+  claim result == (is_bare_and_near(self, move) and bars(self, other, move))
+
+  @refusal(move) is some(:blocked_by(_))
+    and other != move.farmer
+    and not @rod(move.farmer).clears(move.to, @rod(other))
+}
+
 // The farmers whose rods bar at least one of this farmer's moves, in the screen's order.
 pub fn Pond.blockers(self, farmer: Farmer) -> List<Farmer> {
   claim every other: Farmer {
@@ -281,11 +290,8 @@ pub fn Pond.blockers(self, farmer: Farmer) -> List<Farmer> {
     }
   }
 
-  // A refusal only names the first rod in the way, and there may be more.
-  barred = all_squares.filter(to => @refusal(Move { farmer, to }) is some(:blocked_by(_)))
-  Farmer.all.filter(
-    other => other != farmer and barred.any(to => not @rod(farmer).clears(to, @rod(other)))
-  )
+  prove every to: Square { all_squares[index_of(to)] == to }
+  Farmer.all.filter(other => all_squares.any(to => @is_barred_by(other, Move { farmer, to })))
 }
 
 pub spec fn keeps_stranded(before: Pond, after: Pond) -> Bool {

@@ -1,5 +1,5 @@
 // A copy of the game in which the player moves both sides, and can take moves back.
-import ./game { Position }
+import ./game { Position, allows_all }
 import ./pond { Move }
 
 // `positions` has the one that the trial began from, and then the one after each move.
@@ -56,6 +56,17 @@ pub fn Trial.moves_to_keep(self) -> List<Move> {
   claim result.size <= @moves.size and result == @moves[..result.size]
   claim every move in result { move.farmer.side == :human }
   claim result.size == @moves.size or @moves[result.size].farmer.side == :computer
+  claim allows_all(@start(), result)
 
-  @moves[..(@moves.find_where(move => move.farmer.side == :computer) else @moves.size)]
+  count = @moves.find_where(move => move.farmer.side == :computer) else @moves.size
+  proof can_be_replayed(self, 0, count)
+  @moves[..count]
+}
+
+proof fn can_be_replayed(trial: Trial, from: Int, to: Int) {
+  require 0 <= from <= to <= trial.moves.size
+  decreases to - from
+  claim allows_all(trial.positions[from], trial.moves[from..to])
+
+  if from < to { can_be_replayed(trial, from + 1, to) }
 }
