@@ -45,8 +45,17 @@ claim before Game.play(_, move) {
 // The computer's farmers only make the moves that its search chose, for the pond as it is.
 claim before Game.play(game, move) {
   if move.farmer.side == :computer {
-    last opponent.choose(game.position.pond) returned some(chosen) and chosen == move
+    last opponent.choose(game.position.pond) returned some(chosen)
+      and chosen == move
+      and last real_reply returned reply
+      and reply == move
   }
+}
+
+// Only the computer's real moves use up its random numbers, so no trial or hint can change them.
+claim before real_reply(_, _, rng) {
+  (real_reply never called and last random.new returned fresh and identical(rng, fresh))
+    or (last real_reply(rng: left) returned _ and identical(rng, left))
 }
 
 // No result is announced while either side has a move.
@@ -192,6 +201,17 @@ fn try_move(edit trial: Trial, move: Move, has_color: Bool) {
 }
 
 fn try_typed_move(edit trial: Trial, named: Farmer?, to: Square, has_color: Bool) {
+  // It's accepted on the same terms as in the real game. If not, the trial stays as it was.
+  spec was = old trial.position()
+  claim if was.turn is some(side) and is_playable(was.pond, side, named, to) {
+    trial.moves.last() is some(move)
+      and trial.moves == old trial.moves + [move]
+      and move.to == to
+      and (named is none or named == move.farmer)
+  } else {
+    trial == old trial
+  }
+
   side = trial.position().turn else return
   move = typed_move(trial.position().pond, side, named, to) catch Objection { message } {
     Console.print(message)
@@ -202,6 +222,11 @@ fn try_typed_move(edit trial: Trial, named: Farmer?, to: Square, has_color: Bool
 }
 
 fn try_hint(edit trial: Trial, level: Level, rng: random.Rng, has_color: Bool) {
+  // A hint is the move that the computer's search chose, for the trial's pond.
+  claim before Trial.play(tried, move) {
+    last opponent.choose(tried.position().pond) returned some(chosen) and chosen == move
+  }
+
   side = trial.position().turn else return
 
   // A hint draws from a copy, so the real game's random choices stay as they would have been.
@@ -209,6 +234,12 @@ fn try_hint(edit trial: Trial, level: Level, rng: random.Rng, has_color: Bool) {
   move = opponent.choose(trial.position().pond, side, level, edit spare)
     else panic("a side only gets a turn if it has a move")
   try_move(edit trial, move, has_color)
+}
+
+// `wanted` is the latest command of a trial that began with `first`.
+spec fn is_latest(first: Command, wanted: Command) -> Bool {
+  (command.parse never called and first == wanted)
+    or (last command.parse returned some(typed) and typed == wanted)
 }
 
 // Runs a trial, from the command that began it, and returns the moves to make in the real game.
@@ -225,9 +256,28 @@ fn run_trial(
     allows_all(start, kept) and every move in kept { move.farmer.side == :human }
   }
 
+  // A move is only tried if it was just typed, or a hint was just asked for.
+  claim never uses Trial.play except [try_typed_move, try_hint]
+  claim before try_hint(_, _, _, _) { is_latest(first, :hint) }
+  claim before try_typed_move(_, named, to, _) {
+    is_latest(first, :move(named, to)) or is_latest(first, :try_move(named, to))
+  }
+
+  // Moves are only kept by `keep`, which passes on all that the trial has to keep.
+  claim if succeeds and result is some(kept) {
+    (is_latest(first, :keep) and last Trial.moves_to_keep returned moves and moves == kept)
+      or (is_latest(first, :drop) and kept.is_empty())
+  }
+
+  // The player only leaves by quitting, or by ending the input.
+  claim if succeeds and result is none {
+    is_latest(first, :quit) or last io.Reader.read_line returned none
+  }
+
   var trial = Trial.new(start), typed: Command? = first
   loop {
     invariant trial.start() == start
+    invariant if typed is some(latest) { is_latest(first, latest) }
 
     match typed {
       some(:move(named, to) | :try_move(named, to)) =>
@@ -267,6 +317,11 @@ fn take_turn(
   }
 }
 
+fn real_reply(pond: Pond, level: Level, edit rng: random.Rng) -> Move {
+  opponent.choose(pond, :computer, level, edit rng)
+    else panic("a side only gets a turn if it has a move")
+}
+
 fn play(options: Options, has_color: Bool) {
   claim Game.new called
 
@@ -292,10 +347,7 @@ fn play(options: Options, has_color: Bool) {
         Console.print("You leave the rehearsal, with the game unfinished.")
         return
       }
-      :computer => [
-        opponent.choose(game.position.pond, side, options.level, edit rng)
-          else panic("a side only gets a turn if it has a move"),
-      ]
+      :computer => [real_reply(game.position.pond, options.level, edit rng)]
     }
 
     for at, move in moves {
