@@ -1,7 +1,11 @@
 # Notes
 
 ## Open questions
-None.
+1. Should a `--start` whose rods cross or touch be refused? The ticket says that a farmer is simply put
+   on its square, but rule 1 forbids such a pond and rule 12 forbids moving anyone aside. So it's
+   refused.
+2. What should a second `--start` do? Other options keep only their last value, which here would leave
+   a farmer somewhere that wasn't asked for. So the lists are read as one.
 
 ## Rules that must always hold
 1. No two rods ever cross or touch while they're at rest.
@@ -19,6 +23,10 @@ None.
 10. A trial allows exactly the moves that a real game would, with the same results. So rules 1 to 8
     hold of its moves too, for as long as they stand.
 11. `back` restores everything: rice, rods, whose turn it is, and the first move's limit.
+12. A game never begins with a farmer anywhere but where I asked. One that I don't name is on its usual
+    square.
+13. Without `--start`, every game goes as it did before there was such an option, given the same seed
+    and moves.
 
 ## Other rules
 - Case and spaces of any kind in a command don't matter. An empty line is `look`, `q` is `quit` and `?`
@@ -35,10 +43,17 @@ None.
 - After each move, every farmer on either side that has become pinned, free or stranded is announced.
 - A pinned farmer's line names each rod that bars at least one of its moves, in the screen's order.
 - When a side is passed over in the real game, that's announced once for the whole run of its rival's
-  moves. In a trial it isn't announced.
+  moves, even if the run begins the game. In a trial it isn't announced.
 - Color is used only on a terminal, and not if NO_COLOR is set to something or TERM is `dumb`.
 - The levels look 1, 3 and 6 moves ahead, and a pass counts as a move. They choose at random among
   moves that are nearly equal. They count a pin against a side, and a stranding as nothing.
+
+### Starts
+- Only the finished start is judged, with the unnamed farmers on their usual squares. If it has two
+  farmers on one square, or two rods that cross or touch, the refusal names the first such pair in the
+  screen's order.
+- An empty item, as after a comma at the end, is refused. So is a farmer named twice for the same square.
+- The first move that's made is the short one, even if the side that should have opened was passed over.
 
 ### Trials
 - `try` begins a trial and shows it. `try 2 e3`, `try e3` and `hint` begin one and go straight to the
