@@ -76,14 +76,10 @@ pub spec fn allows_all(position: Position, moves: [Move]) -> Bool {
   allows_all(next, moves[1..])
 }
 
-pub fn Game.new(first: Side) -> Game {
-  claim result.position.pond == Pond.new() and result.position.turn == first
+pub fn Game.new(first: Side, pond: Pond) -> Game {
+  claim result.position.pond == pond
+  claim (result.position.turn == first) == has_move(pond, first)
 
-  pond = Pond.new()
-
-  // Each side has a move, which is to step straight out.
-  prove pond.can_reach(Move { farmer: :one, to: Square { column: 0, row: 2 } })
-  prove pond.can_reach(Move { farmer: :x, to: Square { column: 2, row: 2 } })
   Game { position: Position { pond, turn: next_turn(pond, first) } }
 }
 

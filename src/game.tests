@@ -1,20 +1,26 @@
 import ./geometry { square_count }
-import ./helpers { move }
+import ./helpers { move, placed }
 
 test "the sides take turns" {
-  var game = Game.new(:human)
+  var game = Game.new(:human, Pond.new())
   expect game.play(move("Xc2")) fails OutOfTurn {}
   game.play(move("2e3"))
   expect game.position.turn == :computer
   expect game.play(move("2e4")) fails OutOfTurn {}
-  expect Game.new(:computer).position.turn == :computer
+  expect Game.new(:computer, Pond.new()).position.turn == :computer
+}
+
+test "an opener with no move is passed over, and its rival gets the short move" {
+  var game = Game.new(:computer, Pond.new(placed("1f1 Xg1 2k2 Yi1 3j1")))
+  expect game.position.turn == :human
+  expect game.play(move("1f4")) fails :too_far(2)
 }
 
 test "any game ends, and a side only moves twice if its rival is stuck" (
   first: Side,
   choices: [u8; 60],
 ) {
-  var game = Game.new(first)
+  var game = Game.new(first, Pond.new())
   for choice in choices {
     side = game.position.turn else break
     moves = game.position.pond.moves(side)

@@ -127,3 +127,10 @@ pub fn Rod.clears(self, to: Square, other: Rod) -> Bool {
     or separates(Rod { pivot: @pivot, tip: to }.heading(), self, to, other)
     or separates(path, self, to, other)
 }
+
+// A rod at rest makes a swing that goes nowhere.
+pub fn Rod.is_apart_from(self, other: Rod) -> Bool {
+  claim result == are_apart(self, other)
+
+  @clears(@tip, other)
+}

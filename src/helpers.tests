@@ -1,5 +1,5 @@
 import ./geometry { Square, square_named }
-import ./pond { Farmer, Move, Pond }
+import ./pond { Farmer, Move, Pond, Start }
 
 pub fn at(name: Str) -> Square { square_named(name) else panic("there's no square {name}") }
 
@@ -8,6 +8,11 @@ pub fn move(text: Str) -> Move {
   farmer =
     Farmer.all.first_where(each => text.starts_with(each.label)) else panic("no farmer in {text}")
   Move { farmer, to: at(text[1..]) }
+}
+
+// Reads a start such as "2e3 Xc4".
+pub fn placed(items: Str) -> Start {
+  Map.of(items.words().map(word => move(word)), item => (item.farmer, item.to))
 }
 
 // The pond after these moves, which needn't alternate between the sides.

@@ -20,10 +20,10 @@ data Options {
 Options is cli.Cli { level as "--level", seed as "--seed N" }
 
 // There's one game, which is never started over.
-claim before Game.new(_) { Game.new never called }
+claim before Game.new(_, _) { Game.new never called }
 
 // The player opens it, unless the command line says --second.
-claim before Game.new(first) {
+claim before Game.new(first, _) {
   any cli.read<Options>(_, _, _, _, _) returned options { (first == :computer) == options.second }
 }
 
@@ -338,7 +338,7 @@ fn play(options: Options, has_color: Bool) {
   // What's announced is what a move really did.
   claim before narration.describe_move(was, told, now) { is_outcome(was, told, now) }
 
-  var game = Game.new(if options.second { :computer } else { :human })
+  var game = Game.new(if options.second { :computer } else { :human }, Pond.new())
   var rng = random.new(options.seed else Random.below(Int.max_value()))
   var input = io.stdin(), last_side: Side? = none
   while game.position.turn is some(side) {

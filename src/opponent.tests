@@ -68,7 +68,7 @@ test "it passes up more rice to pin a rival" (seed: u8) {
 // The final lead of `level` over `rival`. They swap sides from one seed to the next.
 fn duel(level: Level, rival: Level, seed: Int) -> Int {
   side: Side = if seed % 2 == 0 { :human } else { :computer }
-  var game = Game.new(:human), rng = random.new(seed)
+  var game = Game.new(:human, Pond.new()), rng = random.new(seed)
   while game.position.turn is some(due) {
     next = choose(game.position.pond, due, if due == side { level } else { rival }, edit rng)
       else panic("no move")

@@ -38,11 +38,12 @@ pub type Pond { tips: [Square; 6], rice: [Side?; square_count], is_opening: Bool
     }
   }
 
-  // The short opening move only applies while everyone is in the front row, with bare water ahead.
+  // The short opening move only applies while there's no rice but what the farmers stand on.
   // Otherwise a farmer could be stranded by that limit, and come back when it's lifted.
   claim if @is_opening {
-    (every farmer: Farmer { rod_of(@tips, farmer).tip.row == 1 })
-      and every square: Square { square.row == 1 or @rice[index_of(square)] is none }
+    every square: Square {
+      @rice[index_of(square)] is none or any farmer: Farmer { rod_of(@tips, farmer).tip == square }
+    }
   }
 
 fn rod_of(tips: [Square; 6], farmer: Farmer) -> Rod {
@@ -51,26 +52,66 @@ fn rod_of(tips: [Square; 6], farmer: Farmer) -> Rod {
 
 fn index_of(square: Square) -> Int { (square.row - 1) * column_count + square.column }
 
-// Each farmer starts in front of its pivot, on a square that it has planted.
-pub fn Pond.new() -> Pond {
+// The squares that the player chose for some of the farmers to start on.
+pub type Start = Map<Farmer, Square>
+
+// Why a start can't be used. The farmers are in the screen's order.
+pub type Clash = same_square(Farmer, Farmer, Square) | rods_touch(Farmer, Farmer)
+
+// A farmer that wasn't given a square starts in front of its pivot.
+pub spec fn starting_rod(start: Start, farmer: Farmer) -> Rod {
+  Rod { pivot: farmer.pivot, tip: start.get(farmer) else Square { column: farmer.pivot, row: 1 } }
+}
+
+fn check_apart(tips: [Square; 6]) {
+  claim succeeds == every a: Farmer {
+    every b: Farmer {
+      if a != b { are_apart(rod_of(tips, a), rod_of(tips, b)) }
+    }
+  }
+
+  for a in Farmer.all {
+    for b in Farmer.all {
+      (rod, other) = (rod_of(tips, a), rod_of(tips, b))
+      if a == b or rod.is_apart_from(other) { continue }
+      if rod.tip == other.tip { fail Clash.same_square(a, b, rod.tip) }
+      fail Clash.rods_touch(a, b)
+    }
+  }
+}
+
+// Each farmer starts on a square that it has planted.
+pub fn Pond.new(start: Start = Map()) -> Pond {
+  // A start is refused exactly when two of its rods would cross or touch.
+  claim succeeds == every a: Farmer {
+    every b: Farmer {
+      if a != b { are_apart(starting_rod(start, a), starting_rod(start, b)) }
+    }
+  }
+
   claim every farmer: Farmer {
-    result.rod(farmer).tip == Square { column: farmer.pivot, row: 1 }
-      and result.planter(result.rod(farmer).tip) == farmer.side
+    if succeeds {
+      result.rod(farmer) == starting_rod(start, farmer)
+        and result.planter(result.rod(farmer).tip) == farmer.side
+    }
   }
 
   claim every square: Square {
-    result.planter(square) is none or any farmer: Farmer { result.rod(farmer).tip == square }
+    if succeeds {
+      result.planter(square) is none or any farmer: Farmer { result.rod(farmer).tip == square }
+    }
   }
 
-  claim result.is_opening
+  claim if succeeds { result.is_opening }
 
   var tips = [Square { column: 0, row: 1 }; 6]
   var rice: [Side?; square_count] = [none; square_count]
   for farmer in Farmer.all {
-    tips[Int(farmer)].column = farmer.pivot
+    tips[Int(farmer)] = start.get(farmer) else Square { column: farmer.pivot, row: 1 }
     rice[index_of(tips[Int(farmer)])] = farmer.side
   }
 
+  check_apart(tips)
   Pond { tips, rice, is_opening: true }
 }
 

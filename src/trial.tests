@@ -1,9 +1,9 @@
 import ./game { Game, OutOfTurn }
 import ./helpers { move }
-import ./pond { Side }
+import ./pond { Pond, Side }
 
 fn tried(moves: Str) -> Trial {
-  var trial = Trial.new(Game.new(:human).position)
+  var trial = Trial.new(Game.new(:human, Pond.new()).position)
   for word in moves.words() { trial.play(move(word)) }
   trial
 }
@@ -32,7 +32,7 @@ test "a trial goes as a real game does to its end, and can be taken back all the
   first: Side,
   choices: [u8; 60],
 ) {
-  var game = Game.new(first), trial = Trial.new(game.position), earlier = List<Trial>()
+  var game = Game.new(first, Pond.new()), trial = Trial.new(game.position), earlier = List<Trial>()
   for choice in choices {
     side = game.position.turn else break
     moves = game.position.pond.moves(side)
