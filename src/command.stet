@@ -15,7 +15,11 @@ pub type Command =
   | help
   | quit
 
-fn parse_move(text: Str) -> (Farmer?, Square)? {
+pub fn without_spaces(text: Str) -> Text { unicode.words(text).join("") }
+
+// Reads a square, with or without a farmer before it, from text that has no spaces.
+pub fn parse_move(typed: Str) -> (Farmer?, Square)? {
+  text = typed.lower_ascii()
   for farmer in Farmer.all {
     if text.strip_prefix(farmer.label.lower_ascii()) is some(rest) {
       return (farmer, try square_named(rest))
@@ -27,7 +31,7 @@ fn parse_move(text: Str) -> (Farmer?, Square)? {
 
 // Case and spaces don't matter.
 pub fn parse(line: Str) -> Command? {
-  text = unicode.words(line).join("").lower_ascii()
+  text = without_spaces(line).lower_ascii()
   match text[..] {
     "try" => :trial
     "hint" => :hint

@@ -8,6 +8,7 @@ import ./narration
 import ./opponent { Level }
 import ./picture
 import ./pond { Farmer, Move, Pond, Side, is_outcome }
+import ./start { first_pond }
 import ./trial { Trial }
 
 // Rods Beneath the Pond: a rice-planting contest for water puppets.
@@ -15,9 +16,12 @@ data Options {
   level: Level = :normal,  // how far the computer looks ahead
   second: Bool,            // let the computer move first
   seed: Int?,              // make the computer's choices repeatable
+  start: List<Text>,       // start farmers on other squares, as in 2e3,Xc4
 }
 
-Options is cli.Cli { level as "--level", seed as "--seed N" }
+Options is cli.Cli {
+  level as "--level", seed as "--seed N", start as "--start LIST"
+}
 
 // There's one game, which is never started over.
 claim before Game.new(_, _) { Game.new never called }
@@ -322,7 +326,7 @@ fn real_reply(pond: Pond, level: Level, edit rng: random.Rng) -> Move {
     else panic("a side only gets a turn if it has a move")
 }
 
-fn play(options: Options, has_color: Bool) {
+fn play(options: Options, pond: Pond, has_color: Bool) {
   claim Game.new called
 
   // It's played through to its result, unless the player leaves.
@@ -338,7 +342,7 @@ fn play(options: Options, has_color: Bool) {
   // What's announced is what a move really did.
   claim before narration.describe_move(was, told, now) { is_outcome(was, told, now) }
 
-  var game = Game.new(if options.second { :computer } else { :human }, Pond.new())
+  var game = Game.new(if options.second { :computer } else { :human }, pond)
   var rng = random.new(options.seed else Random.below(Int.max_value()))
   var input = io.stdin(), last_side: Side? = none
   while game.position.turn is some(side) {
@@ -370,6 +374,7 @@ fn play(options: Options, has_color: Bool) {
 
 fn main() -> u8 {
   options = cli.read<Options>("rods") catch e { return cli.report(e) }
+  pond = first_pond(options.start) catch e { return cli.report(cli.invalid("rods", e.message())) }
   has_color = Terminal.is_terminal(:output)
     and (Env.get("NO_COLOR")?.is_empty() else true)
     and Env.get("TERM") != "dumb"
@@ -377,6 +382,6 @@ fn main() -> u8 {
     "RODS BENEATH THE POND\nPlant more rice than the computer. No rod may touch another, even as it swings."
   )
   Console.print(how_to_move)
-  play(options, has_color) catch e { return io.report(1, "rods: {e}") }
+  play(options, pond, has_color) catch e { return io.report(1, "rods: {e}") }
   0
 }

@@ -242,3 +242,29 @@ test "trials between the real moves don't change the game" (seed: u8, asides: [[
       == moves_told(run_command("--level easy --seed {seed}", input: plain).stdout)
   })
 }
+
+test "a start that can't be used is refused with one line, and no game" with scenarios {
+  with_tool(() => {
+    for (list, problem) in [
+      ("''", "needs at least one farmer and square, as in 2e3,Xc4"),
+      ("2e3,Xc7", "has Xc7, which isn't a farmer and a square of the pond"),
+      ("e3", "has e3, which isn't a farmer and a square of the pond"),
+      ("2e3,", `has "", which isn't a farmer and a square of the pond`),
+      ("2e3,2e4", "names 2 twice"),
+      ("2e3 --start 2e4", "names 2 twice"),
+      ("2c1", "would have both X and 2 on c1"),
+      ("Xe2,2c2", "would make the rods of X and 2 cross or touch"),
+    ] {
+      run = run_command("--start {list}")
+      expect run.exit_code == 2 and run.stdout == ""
+      expect run.stderr == "rods: --start {problem} (see --help)\n"
+    }
+  })
+}
+
+test "--help shows --start, and a second one adds to the first" with scenarios {
+  with_tool(() => {
+    expect run_command("--help").stdout.contains("\n  --start LIST ")
+    expect transcript("--start 2e3 --start Xc4", "") == transcript("--start 2e3,Xc4", "")
+  })
+}
