@@ -342,9 +342,15 @@ fn play(options: Options, pond: Pond, has_color: Bool) {
   // What's announced is what a move really did.
   claim before narration.describe_move(was, told, now) { is_outcome(was, told, now) }
 
-  var game = Game.new(if options.second { :computer } else { :human }, pond)
+  opener: Side = if options.second { :computer } else { :human }
+  var game = Game.new(opener, pond)
   var rng = random.new(options.seed else Random.below(Int.max_value()))
   var input = io.stdin(), last_side: Side? = none
+  if game.position.turn == opener.rival() {
+    Console.print(narration.describe_pass(opener))
+    last_side = opener.rival()  // Its run of moves has now been announced.
+  }
+
   while game.position.turn is some(side) {
     moves: List<Move> = match side {
       :human => take_turn(game.position, options.level, rng, edit input, has_color) else {

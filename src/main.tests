@@ -268,3 +268,23 @@ test "--help shows --start, and a second one adds to the first" with scenarios {
     expect transcript("--start 2e3 --start Xc4", "") == transcript("--start 2e3,Xc4", "")
   })
 }
+
+test "an opener with no move is passed over once, however long its rival plays on" with scenarios {
+  with_tool(() => {
+    yours = transcript("--second --start 1j2,Xk2,2h1,Yi1,3j1", "1 i2\n")
+    expect yours.lines()[3] == narration.describe_pass(:computer)
+    expect yours.count("has no move") == 1 and moves_told(yours).size == 1
+
+    its = transcript("--start Xb1,2a2,Yb2,3a3,Zb3", "")
+    expect its.lines()[3] == narration.describe_pass(:human)
+    expect its.count("have no move") == 1 and moves_told(its).size > 1
+  })
+}
+
+test "a stuck side that shouldn't open isn't passed over until its turn comes" with scenarios {
+  with_tool(() => {
+    output = transcript("--start 1j2,Xk2,2h1,Yi1,3j1", "1 i2\n")
+    expect output.count("has no move") == 1
+    expect output.contains("and plants 1 square.\n{narration.describe_pass(:computer)}\n")
+  })
+}
