@@ -5,6 +5,7 @@ The referee follows README.md's rules with geometry of its own: it stops each sw
 when the order of two rods could first change, and compares their positions in exact fractions.
 It works out each line that should come next, so a line that's missing or extra fails too.
 It also holds trials between its moves, and then plays each game again without them.
+Some games begin where --start puts the farmers.
 """
 import copy
 import os
@@ -22,6 +23,8 @@ HUMAN, COMPUTER = "123", "XYZ"
 DIRECTIONS = [(x, y) for x in (-1, 0, 1) for y in (-1, 0, 1) if x or y]
 SQUARES = [(x, y) for x in range(11) for y in range(1, 7)]
 NEWS = {"free": "is free again.", "pinned": "is pinned!", "stranded": "is stranded in the rice."}
+PASSES = {HUMAN: "You have no move, so the computer plays on until you do.",
+          COMPUTER: "The computer has no move, so you play on until it does."}
 HOW_TO_MOVE = "Type a farmer and a square, as in 2 e3, or else try 2 e3, look, help or quit."
 
 changes_seen, reasons_seen, trials_seen = set(), set(), set()
@@ -53,11 +56,14 @@ def touch(pivot, tip, other_pivot, other_tip):
 
 
 class Referee:
-    def __init__(self):
-        self.tips = {farmer: (pivot, 1) for farmer, pivot in PIVOTS.items()}
+    def __init__(self, start):
+        self.tips = {farmer: start.get(farmer, (pivot, 1)) for farmer, pivot in PIVOTS.items()}
         self.rice = {tip: farmer for farmer, tip in self.tips.items()}
         self.longest = 2
-        self.standings = {farmer: "free" for farmer in PIVOTS}
+        self.standings = {farmer: self.standing(farmer) for farmer in PIVOTS}
+
+    def rods_are_apart(self):
+        return not any(self.touched(farmer, tip) for farmer, tip in self.tips.items())
 
     def paths(self, farmer):
         """Maps the name of each square in reach to the squares on the way there."""
@@ -316,16 +322,46 @@ def take_human_turn(program, referee, rng):
     return [(farmer, to)]
 
 
-def play_game(level, seed):
+def start_option(start):
+    return ["--start", ",".join(farmer + name(at) for farmer, at in start.items())] if start else []
+
+
+def pick_start(rng):
+    """Puts some of the farmers anywhere, until their rods are apart. Each start that it turns down
+    on the way has to be refused, for two farmers whose rods really do meet."""
+    farmers = rng.sample(list(PIVOTS), rng.randint(1, 6))
+    while True:
+        start = {farmer: rng.choice(SQUARES) for farmer in farmers}
+        referee = Referee(start)
+        if referee.rods_are_apart():
+            return start
+        run = subprocess.run([PROGRAM, *start_option(start)], input="", capture_output=True, text=True)
+        a, b = next((farmer, other) for farmer, tip in referee.tips.items()
+                    for other in referee.touched(farmer, tip))
+        problem = (f"have both {a} and {b} on {name(referee.tips[a])}"
+                   if referee.tips[a] == referee.tips[b]
+                   else f"make the rods of {a} and {b} cross or touch")
+        assert (run.returncode, run.stdout) == (2, ""), start
+        assert run.stderr == f"rods: --start would {problem} (see --help)\n", (start, run.stderr)
+
+
+def play_game(level, seed, start):
     """Returns the longest wait for a prompt, in seconds."""
-    rng, referee = random.Random(seed), Referee()
-    due, last, kept, played = COMPUTER if seed % 2 else HUMAN, None, [], []
-    arguments = ["--level", level, "--seed", str(seed)] + ["--second"] * (due == COMPUTER)
+    rng, referee = random.Random(seed), Referee(start)
+    opener, last, kept, played = COMPUTER if seed % 2 else HUMAN, None, [], []
+    arguments = ["--level", level, "--seed", str(seed)] + ["--second"] * (opener == COMPUTER)
+    arguments += start_option(start)
     program = Program(arguments)
     program.expect(
         "RODS BENEATH THE POND",
         "Plant more rice than the computer. No rod may touch another, even as it swings.",
         HOW_TO_MOVE)
+    assert "stranded" not in referee.standings.values()
+    due = referee.due_after(rival_of(opener))
+    if due == rival_of(opener):
+        program.expect(PASSES[opener])
+        last = due
+
     while due:
         if due == HUMAN:
             move, *kept = kept or take_human_turn(program, referee, rng)
@@ -337,9 +373,7 @@ def play_game(level, seed):
         starts_a_run, last, due = last != due, due, referee.due_after(due)
         if starts_a_run and due == last:
             # Each run of moves by one side is announced once.
-            program.expect(
-                "You have no move, so the computer plays on until you do." if due == COMPUTER
-                else "The computer has no move, so you play on until it does.")
+            program.expect(PASSES[rival_of(due)])
 
     expect_picture(program, referee)
     program.expect(f"Nobody can move, and the drums stop. {referee.verdict()}")
@@ -353,8 +387,20 @@ def play_game(level, seed):
 
 
 for level, game_count in [("easy", 20), ("normal", 10), ("hard", 2)]:
-    wait = max(play_game(level, seed) for seed in range(game_count))
+    wait = max(play_game(level, seed, {}) for seed in range(game_count))
     print(f"{level}: {game_count} games, and the longest wait was {wait:.2f} s")
+
+for level, game_count in [("easy", 10), ("normal", 4), ("hard", 2)]:
+    wait = max(play_game(level, seed, pick_start(random.Random(f"{level} {seed}")))
+               for seed in range(game_count))
+    print(f"{level}: {game_count} games with --start, and the longest wait was {wait:.2f} s")
+
+# Few starts leave a side with no move. Here's one for each side, which either side may open.
+for stuck, start in [(HUMAN, {"X": (1, 1), "2": (0, 2), "Y": (1, 2), "3": (0, 3), "Z": (1, 3)}),
+                     (COMPUTER, {"1": (9, 2), "X": (10, 2), "2": (7, 1), "Y": (8, 1), "3": (9, 1)})]:
+    assert not Referee(start).moves(stuck)
+    for seed in range(2):
+        play_game("easy", seed, start)
 
 # The games have to show all four changes of standing, on both sides.
 assert len(changes_seen) == 8, changes_seen
@@ -370,3 +416,9 @@ assert len(trials_seen) == 6, trials_seen
 # A huge line is just one more line that isn't understood.
 run = subprocess.run([PROGRAM], input=b"2 e3 " * 2_000_000 + b"\nquit\n", capture_output=True)
 assert run.returncode == 0 and run.stdout.count(b"Your move?") == 2 and b"glides" not in run.stdout
+
+# The longest list that the system will pass is refused in one line, whatever bytes it has.
+for items in [b"2e3," * 32_000, b"\xff\x1b\n" * 43_000]:
+    run = subprocess.run([PROGRAM, "--start", items], input=b"", capture_output=True)
+    assert (run.returncode, run.stdout) == (2, b"")
+    assert run.stderr.startswith(b"rods: --start ") and run.stderr.count(b"\n") == 1
