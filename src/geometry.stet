@@ -131,6 +131,8 @@ pub fn Rod.clears(self, to: Square, other: Rod) -> Bool {
 // A rod at rest makes a swing that goes nowhere.
 pub fn Rod.is_apart_from(self, other: Rod) -> Bool {
   claim result == are_apart(self, other)
+  claim if result { @tip != other.tip }
 
+  proof apart_while_still(self, other)
   @clears(@tip, other)
 }

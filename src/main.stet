@@ -26,7 +26,14 @@ Options is cli.Cli {
 // There's one game, which is never started over.
 claim before Game.new(_, _) { Game.new never called }
 
-// The player opens it, unless the command line says --second.
+// It begins with the pond that the command line asks for.
+claim before Game.new(_, pond) {
+  any cli.read<Options>(_, _, _, _, _) returned options {
+    last first_pond(options.start) returned asked and pond == asked
+  }
+}
+
+// The player is due to open it, unless the command line says --second.
 claim before Game.new(first, _) {
   any cli.read<Options>(_, _, _, _, _) returned options { (first == :computer) == options.second }
 }

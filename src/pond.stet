@@ -70,6 +70,12 @@ fn check_apart(tips: [Square; 6]) {
     }
   }
 
+  claim every a: Farmer {
+    every b: Farmer {
+      if succeeds and a != b { tips[Int(a)] != tips[Int(b)] }
+    }
+  }
+
   for a in Farmer.all {
     for b in Farmer.all {
       (rod, other) = (rod_of(tips, a), rod_of(tips, b))
@@ -105,13 +111,28 @@ pub fn Pond.new(start: Start = Map()) -> Pond {
   claim if succeeds { result.is_opening }
 
   var tips = [Square { column: 0, row: 1 }; 6]
-  var rice: [Side?; square_count] = [none; square_count]
-  for farmer in Farmer.all {
+  for at, farmer in Farmer.all {
+    invariant every done: Farmer {
+      if Int(done) < at { rod_of(tips, done) == starting_rod(start, done) }
+    }
+
     tips[Int(farmer)] = start.get(farmer) else Square { column: farmer.pivot, row: 1 }
-    rice[index_of(tips[Int(farmer)])] = farmer.side
   }
 
   check_apart(tips)
+  var rice: [Side?; square_count] = [none; square_count]
+  for at, farmer in Farmer.all {
+    invariant every done: Farmer {
+      if Int(done) < at { rice[index_of(tips[Int(done)])] == done.side }
+    }
+
+    invariant every square: Square {
+      rice[index_of(square)] is none or any owner: Farmer { rod_of(tips, owner).tip == square }
+    }
+
+    rice[index_of(tips[Int(farmer)])] = farmer.side
+  }
+
   Pond { tips, rice, is_opening: true }
 }
 
@@ -343,6 +364,28 @@ pub spec fn keeps_stranded(before: Pond, after: Pond) -> Bool {
   }
 }
 
+// Even a corner has six squares within two steps, and there are only five other farmers.
+proof fn nobody_starts_stranded(pond: Pond, farmer: Farmer) {
+  require pond.is_opening
+  claim not is_stranded(pond, farmer)
+
+  Square { column, row } = pond.rod(farmer).tip
+  across = if column < 2 { 1 } else { -1 }
+  out = if row < 3 { 1 } else { -1 }
+  prove is_bare_and_near(pond, Move { farmer, to: Square { column: column + across, row } })
+    or is_bare_and_near(pond, Move { farmer, to: Square { column: column + 2 * across, row } })
+    or is_bare_and_near(pond, Move { farmer, to: Square { column, row: row + out } })
+    or is_bare_and_near(pond, Move { farmer, to: Square { column, row: row + 2 * out } })
+    or is_bare_and_near(pond, Move {
+      farmer,
+      to: Square { column: column + across, row: row + out },
+    })
+    or is_bare_and_near(pond, Move {
+      farmer,
+      to: Square { column: column + 2 * across, row: row + 2 * out },
+    })
+}
+
 pub proof fn stranded_for_good(before: Pond, move: Move, after: Pond) {
   require before.can_reach(move), is_outcome(before, move, after)
   claim keeps_stranded(before, after)
@@ -350,9 +393,8 @@ pub proof fn stranded_for_good(before: Pond, move: Move, after: Pond) {
   prove every farmer: Farmer {
     if is_stranded(before, farmer) { farmer != move.farmer and is_stranded(after, farmer) }
   } by {
-    // It isn't the opening, where the square straight ahead is bare, so the limit doesn't change.
-    ahead = Square { column: before.rod(farmer).tip.column, row: 2 }
-    prove not is_bare_and_near(before, Move { farmer, to: ahead })
+    // It isn't the opening, where nobody is stranded, so the limit doesn't change.
+    if before.is_opening { nobody_starts_stranded(before, farmer) }
     prove not before.is_opening
     prove not is_bare_and_near(before, Move { farmer, to: move.to })
   }

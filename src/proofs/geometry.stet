@@ -119,6 +119,38 @@ proof fn ends_apart(rod: Rod, to: Square, other: Rod) {
   }
 }
 
+// In a swing that goes nowhere, the time cancels out.
+proof fn still_meeting(rod: Rod, other: Rod, time: Fraction, a: Fraction, b: Fraction) {
+  require meets(rod, rod.tip, other, time, a, b)
+  claim meets_at_rest(rod, other, a, b)
+
+  prove between(rod.tip.column, rod.tip.column, time) == rod.tip.column * time.bottom
+  prove between(rod.tip.row, rod.tip.row, time) == rod.tip.row * time.bottom
+
+  gap_x = between(rod.pivot, rod.tip.column, a) * b.bottom
+    - between(other.pivot, other.tip.column, b) * a.bottom
+  gap_y = between(0, rod.tip.row, a) * b.bottom - between(0, other.tip.row, b) * a.bottom
+  prove gap_x * time.bottom == 0
+  prove gap_y * time.bottom == 0
+  prove gap_x == 0 and gap_y == 0
+}
+
+// Rods that are apart stay so while neither moves, and their puppets are on different squares.
+proof fn apart_while_still(rod: Rod, other: Rod) {
+  claim if are_apart(rod, other) { never_touches(rod, rod.tip, other) and rod.tip != other.tip }
+
+  if not are_apart(rod, other) { return }
+  whole = Fraction { top: 1, bottom: 1 }
+  prove not meets_at_rest(rod, other, whole, whole)
+  prove every time: Fraction {
+    every a: Fraction {
+      every b: Fraction { not meets(rod, rod.tip, other, time, a, b) }
+    }
+  } by {
+    if meets(rod, rod.tip, other, time, a, b) { still_meeting(rod, other, time, a, b) }
+  }
+}
+
 // The definitions aren't empty: they notice a cross at rest, and a touch that's only in mid-swing.
 pub proof fn touches_are_noticed() {
   spec half = Fraction { top: 1, bottom: 2 }
