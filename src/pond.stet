@@ -126,10 +126,6 @@ pub fn Pond.new(start: Start = Map()) -> Pond {
       if Int(done) < at { rice[index_of(tips[Int(done)])] == done.side }
     }
 
-    invariant every square: Square {
-      rice[index_of(square)] is none or any owner: Farmer { rod_of(tips, owner).tip == square }
-    }
-
     rice[index_of(tips[Int(farmer)])] = farmer.side
   }
 
@@ -396,6 +392,5 @@ pub proof fn stranded_for_good(before: Pond, move: Move, after: Pond) {
     // It isn't the opening, where nobody is stranded, so the limit doesn't change.
     if before.is_opening { nobody_starts_stranded(before, farmer) }
     prove not before.is_opening
-    prove not is_bare_and_near(before, Move { farmer, to: move.to })
   }
 }

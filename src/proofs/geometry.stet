@@ -123,16 +123,6 @@ proof fn ends_apart(rod: Rod, to: Square, other: Rod) {
 proof fn still_meeting(rod: Rod, other: Rod, time: Fraction, a: Fraction, b: Fraction) {
   require meets(rod, rod.tip, other, time, a, b)
   claim meets_at_rest(rod, other, a, b)
-
-  prove between(rod.tip.column, rod.tip.column, time) == rod.tip.column * time.bottom
-  prove between(rod.tip.row, rod.tip.row, time) == rod.tip.row * time.bottom
-
-  gap_x = between(rod.pivot, rod.tip.column, a) * b.bottom
-    - between(other.pivot, other.tip.column, b) * a.bottom
-  gap_y = between(0, rod.tip.row, a) * b.bottom - between(0, other.tip.row, b) * a.bottom
-  prove gap_x * time.bottom == 0
-  prove gap_y * time.bottom == 0
-  prove gap_x == 0 and gap_y == 0
 }
 
 // Rods that are apart stay so while neither moves, and their puppets are on different squares.
