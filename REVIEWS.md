@@ -46,3 +46,34 @@ with these four slips, none of which is in the program:
 - A good `--start` list is refused, as naming a farmer twice.
 
 README.md now says that these jobs are only tested.
+
+## 2027-01-07, at 3502ea8 (a second look at the same code)
+
+**No bug found.** This review looked where the one above didn't.
+
+### What was tried
+- The computer's judgment, in 2,060 whole games between it and its own hints: 1,000 each at easy and
+  normal, and 60 at hard. A separate model found all 69,202 moves legal, and each less than a square of
+  rice from the best at its level's depth. At normal the opener won 706, as NOTES.md says.
+- 492 of hard's late moves, against an exact solver. One turned a won game into a lost one, in a game
+  that had 9 moves to go, which is further than hard looks.
+- A search for the positions that hard takes longest over. The slowest took 6 s, with `--start`, and the
+  slowest from the usual start took 3 s.
+- 400 games fed with random and garbled commands. None crashed, and each went the same way when only its
+  real moves were typed. 20 games without a seed all differed.
+- A real terminal: Ctrl-D at a prompt, in a trial and after half a line, Ctrl-C while the computer
+  thinks, stopping and resuming, a hangup, arrow keys, pasted commands, non-blocking input, and a window
+  of 80 by 24.
+- Closed input, output and error, 24 more command lines, and README.md's sample picture.
+
+### For the owner to decide
+Neither of these breaks a rule. The four points above still stand, as do NOTES.md's two open questions.
+1. **Only a trial's first hint for the computer foretells its real move.** With `--seed 0`, type
+   `try 1 c3`, `hint`, `3 i4` and `hint`, and the hints are X f4 and Y g3. Then `drop`, and really play
+   `1 c3` and `3 i4`. The computer replies X f4 and Y g4. In 400 such trials at normal, the first hint
+   always came true, and the second was wrong 120 times. The ticket for trials let a hint take any of
+   the nearly equal moves. But `help` and README.md just call it "the move that the computer would
+   choose", so a player may plan on a reply that never comes.
+2. **On a terminal of 24 lines, the line that names a hint scrolls out of sight.** A trial's picture,
+   lists and prompt fill the window, so after `hint` the `Tried: ` line and any news of pins are above
+   its top. The first five lines of `help` are too, and they say which farmers are the player's.
