@@ -1,11 +1,7 @@
 # Notes
 
 ## Open questions
-1. Should a `--start` whose rods cross or touch be refused? The ticket says that a farmer is simply put
-   on its square, but rule 1 forbids such a pond and rule 12 forbids moving anyone aside. So it's
-   refused.
-2. What should a second `--start` do? Other options keep only their last value, which here would leave
-   a farmer somewhere that wasn't asked for. So the lists are read as one.
+None.
 
 ## Rules that must always hold
 1. No two rods ever cross or touch while they're at rest.
