@@ -29,6 +29,10 @@ pub fn parse_move(typed: Str) -> (Farmer?, Square)? {
   (none, try square_named(text))
 }
 
+pub spec fn begins_with_try(line: Str) -> Bool {
+  without_spaces(line).lower_ascii().starts_with("try")
+}
+
 // Case and spaces don't matter.
 pub fn parse(line: Str) -> Command? {
   text = without_spaces(line).lower_ascii()

@@ -1,7 +1,7 @@
 import cli
 import io
 import random
-import ./command { Command }
+import ./command { Command, begins_with_try }
 import ./game { Game, Position, allows_all, has_move }
 import ./geometry { Square }
 import ./narration
@@ -322,6 +322,12 @@ fn take_turn(
   edit input: io.Reader,
   has_color: Bool,
 ) -> List<Move>? {
+  // After any line that begins with `try`, only `keep` or `drop` leads back to the real game.
+  claim if succeeds and result is some(_) {
+    (every command.parse(line) returned _ { not begins_with_try(line) })
+      or last command.parse returned some(:keep | :drop)
+  }
+
   match try ask_for_move(position.pond, edit input, has_color) {
     :move(move) => [move]
     :trial(first) => run_trial(position, first, level, rng, edit input, has_color)
