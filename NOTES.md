@@ -23,6 +23,7 @@ None.
     square.
 13. Without `--start`, every game goes as it did before there was such an option, given the same seed
     and moves.
+14. Once I've typed a line that begins with `try`, no line moves for real until I type `keep` or `drop`.
 
 ## Other rules
 - Case and spaces of any kind in a command don't matter. An empty line is `look`, `q` is `quit` and `?`
@@ -53,8 +54,8 @@ None.
 
 ### Trials
 - `try` begins a trial and shows it. `try 2 e3`, `try e3` and `hint` begin one and go straight to the
-  move, and it stays begun if that's refused. A line that isn't understood, such as `try 2 e9` or
-  `try hint`, begins none.
+  move, and it stays begun if that's refused. `try 2 e9` and `try hint` begin one with the line on how to
+  move, and no picture.
 - Within a trial, `try` before a move changes nothing, and alone it's `look`.
 - A square alone means the due side's farmer that can reach it.
 - A tried move is announced as usual, with `Tried: ` before its first line.

@@ -6,6 +6,7 @@ import ./pond { Farmer }
 pub type Command =
   | move(Farmer?, Square)  // The farmer is none if the player named only the square.
   | try_move(Farmer?, Square)
+  | bad_try  // It begins with try, but the rest isn't understood.
   | trial
   | hint
   | back
@@ -35,6 +36,8 @@ pub spec fn begins_with_try(line: Str) -> Bool {
 
 // Case and spaces don't matter.
 pub fn parse(line: Str) -> Command? {
+  claim begins_with_try(line) == (result is some(:trial | :try_move(_, _) | :bad_try))
+
   text = without_spaces(line).lower_ascii()
   match text[..] {
     "try" => :trial
@@ -45,9 +48,12 @@ pub fn parse(line: Str) -> Command? {
     "" | "look" => :look
     "help" | "?" => :help
     "quit" | "q" => :quit
-    else => {
-      (named, to) = try parse_move(text.trim_prefix("try"))
-      if text.starts_with("try") { :try_move(named, to) } else { :move(named, to) }
+    else => if text.strip_prefix("try") is some(rest) {
+      (named, to) = parse_move(rest) else return :bad_try
+      :try_move(named, to)
+    } else {
+      (named, to) = try parse_move(text)
+      :move(named, to)
     }
   }
 }

@@ -15,7 +15,9 @@ expect parse("hint") == :hint
 expect parse("back") == :back
 expect parse("keep") == :keep
 expect parse("Drop") == :drop
-expect parse(each("try 2", "try 2 e9", "try try e3", "try look", "try hint", "2 e3 try")) is none
+expect parse(each("try 2", "try 2 e9", "try try e3", "try look", "try hint")) == :bad_try
+expect parse(each(" T ry (2) e3", "try quit", "trying", "t\u{a0}rY é")) == :bad_try
+expect parse(each("2 e3 try", "tyr 2 e3", "tr")) is none
 
 test "every move reads back" (farmer: Farmer, to: Square) {
   expect parse("try {farmer.label} {to.name()}") == :try_move(farmer, to)

@@ -187,7 +187,7 @@ fn ask_for_move(pond: Pond, edit input: io.Reader, has_color: Bool) -> Answer? {
 
         return :move(move)
       }
-      :trial | :try_move(_, _) | :hint => return :trial(typed)
+      :trial | :try_move(_, _) | :bad_try | :hint => return :trial(typed)
       :back | :keep | :drop => Console.print("There's no trial. Type try to begin one.")
       :look => show_choices(pond, has_color)
       :help => Console.print(help)
@@ -304,7 +304,7 @@ fn run_trial(
       some(:trial | :look) => show_trial(trial.position(), has_color)
       some(:help) => Console.print(help)
       some(:quit) => return none
-      none => Console.print(how_to_move)
+      some(:bad_try) | none => Console.print(how_to_move)
     }
 
     Console.print(narration.trial_prompt(trial.moves.size, trial.position().turn))
@@ -323,7 +323,7 @@ fn take_turn(
   has_color: Bool,
 ) -> List<Move>? {
   // After any line that begins with `try`, only `keep` or `drop` leads back to the real game.
-  claim if succeeds and result is some(_) {
+  claim if succeeds and result is not none {
     (every command.parse(line) returned _ { not begins_with_try(line) })
       or last command.parse returned some(:keep | :drop)
   }

@@ -37,7 +37,6 @@ table Mistake | line: Str | reply: Str {
   rival       | "x c2"    | "X is the computer's farmer. Yours are 1, 2 and 3."
   ambiguous   | "c3"      | "Which farmer? Type 1 c3 or 2 c3."
   nobody      | "f6"      | "None of your farmers can reach f6."
-  bad_try     | "try e9"  | "Type a farmer and a square, as in 2 e3, or else try 2 e3, look, help or quit."
   back        | "back"    | "There's no trial. Type try to begin one."
   keep        | "keep"    | "There's no trial. Type try to begin one."
   drop        | "drop"    | "There's no trial. Type try to begin one."
@@ -174,6 +173,13 @@ const its_prompt = "Trial after 1 move. The computer's move, or hint, back, keep
 test "a trial stays begun if its first move is refused" with scenarios {
   with_tool(() => {
     expect replies("try 2 e4\n") == ["{Mistake.far.reply}\n{your_prompt}{farewell}"]
+  })
+}
+
+test "a try that isn't understood begins a trial, with no picture" with scenarios {
+  with_tool(() => {
+    expect replies("try e9\n") == ["{how_to_move}\n{your_prompt}{farewell}"]
+    expect replies("try e9\ndrop\n2 e3\n")[1..] == replies("2 e3\n")
   })
 }
 
