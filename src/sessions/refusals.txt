@@ -100,4 +100,6 @@ Trial after 2 moves. Your move, or hint, back, keep or drop?
 Type a farmer and a square, as in 2 e3, or else try 2 e3, look, help or quit.
 Trial after 2 moves. Your move, or hint, back, keep or drop?
 > q
+This is a trial. Type drop to end it, and then quit to leave the game.
+Trial after 2 moves. Your move, or hint, back, keep or drop?
 You leave the rehearsal, with the game unfinished.
