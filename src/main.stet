@@ -280,10 +280,8 @@ fn run_trial(
       or (is_latest(first, :drop) and kept.is_empty())
   }
 
-  // The player only leaves by quitting, or by ending the input.
-  claim if succeeds and result is none {
-    is_latest(first, :quit) or last io.Reader.read_line returned none
-  }
+  // No line that's typed in a trial leaves the game.
+  claim if succeeds and result is none { last io.Reader.read_line returned none }
 
   var trial = Trial.new(start), typed: Command? = first
   loop {
@@ -313,6 +311,10 @@ fn run_trial(
   }
 }
 
+spec fn has_typed_try() -> Bool {
+  any command.parse(line) returned _ { begins_with_try(line) }
+}
+
 // The moves that the player really makes. There are none if a trial ends with nothing kept, and
 // several if it's kept while the computer is being passed over. Returns none if the player leaves.
 fn take_turn(
@@ -324,8 +326,12 @@ fn take_turn(
 ) -> List<Move>? {
   // After any line that begins with `try`, only `keep` or `drop` leads back to the real game.
   claim if succeeds and result is not none {
-    (every command.parse(line) returned _ { not begins_with_try(line) })
-      or last command.parse returned some(:keep | :drop)
+    not has_typed_try() or last command.parse returned some(:keep | :drop)
+  }
+
+  // Until then, only the end of the input leaves it.
+  claim if succeeds and result is none {
+    not has_typed_try() or last io.Reader.read_line returned none
   }
 
   match try ask_for_move(position.pond, edit input, has_color) {
