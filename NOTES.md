@@ -23,13 +23,14 @@ None.
     square.
 13. Without `--start`, every game goes as it did before there was such an option, given the same seed
     and moves.
-14. Once I've typed a line that begins with `try`, no line moves for real until I type `keep` or `drop`.
+14. Once I've typed a line that begins with `try`, no line moves for real or leaves the game until I type
+    `keep` or `drop`.
 
 ## Other rules
 - Case and spaces of any kind in a command don't matter. An empty line is `look`, `q` is `quit` and `?`
   is `help`.
-- Quitting, or the end of the input, leaves the game unfinished with no winner, keeps nothing of a
-  trial, and exits with 0.
+- Quitting outside a trial leaves the game unfinished with no winner, and exits with 0. So does the end
+  of the input, even in a trial, of which it keeps nothing.
 - If the input can't be read, it exits with 1. If the output can't be written, as on a full disk, it
   plays on, and at the end says so and exits with 101. A closed pipe ends it at once, with 141.
 - Equal scores are a draw. A player can't pass by choice. There's no bonus for filling a row.

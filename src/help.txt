@@ -14,7 +14,7 @@ neither side has one.
   2 e3    move farmer 2 to e3 (just e3 will do if only one farmer can reach it)
   look    show the pond again
   help    show these rules
-  quit    leave the game
+  quit    leave the game (in a trial, type drop first)
 
 A trial is a copy of the game in which you move both sides, as in 2 e3 and then
 X c4. The computer never replies, and nothing is real until you keep it.

@@ -254,7 +254,7 @@ spec fn is_latest(first: Command, wanted: Command) -> Bool {
 }
 
 // Runs a trial, from the command that began it, and returns the moves to make in the real game.
-// Returns none if the player quits or the input ends.
+// Returns none if the input ends.
 fn run_trial(
   start: Position,
   first: Command,
@@ -301,7 +301,8 @@ fn run_trial(
       some(:drop) => return List<Move>()
       some(:trial | :look) => show_trial(trial.position(), has_color)
       some(:help) => Console.print(help)
-      some(:quit) => return none
+      some(:quit) =>
+        Console.print("This is a trial. Type drop to end it, and then quit to leave the game.")
       some(:bad_try) | none => Console.print(how_to_move)
     }
 

@@ -191,11 +191,20 @@ test "in a trial, a square alone means the due side's farmer" with scenarios {
   })
 }
 
-test "try, help and quit within a trial" with scenarios {
+test "try and help within a trial" with scenarios {
   with_tool(() => {
     expect replies("try e3\ntry\ntry c4\n") == replies("try e3\nlook\nc4\n")
     expect replies("try\nhelp\n")[0].ends_with("{your_prompt}{help}\n{your_prompt}{farewell}")
-    expect replies("try e3\nquit\ndrop\n") == replies("try e3\n")
+  })
+}
+
+test "quit changes nothing in a trial, however it began and however often it's typed"
+    with scenarios {
+  reminder = "This is a trial. Type drop to end it, and then quit to leave the game.\n{its_prompt}"
+  opening = each("try e3", "hint")
+  with_tool(() => {
+    expect transcript("", "{opening}\nq\nquit\nq\nkeep\n")
+      == transcript("", "{opening}\nkeep\n").replace(its_prompt, its_prompt + reminder.repeat(3))
   })
 }
 
