@@ -230,6 +230,13 @@ test "a hint for the player is the computer's choice in their place, each time" 
   })
 }
 
+test "a hint is named just above the prompt, where a small window still shows it" with scenarios {
+  with_tool(() => {
+    output = run_command("--seed 0", input: "try 1 c3\nhint\n").stdout
+    expect output.contains("\nThe hint was X f4.\nTrial after 2 moves.")
+  })
+}
+
 table Aside | line: Str {
   hint      | "hint"
   back      | "back"

@@ -326,6 +326,7 @@ Tried: Your 1 glides from a3 to b2, and plants 1 square.
 [X] at b3 is pinned by 2, Y
 [Y] at c6 is stranded
 [Z] at k2 is stranded
+The hint was 1 b2.
 Trial after 1 move. Nobody can move. Back, keep or drop?
 > hint
 Trial after 1 move. Nobody can move. Back, keep or drop?
