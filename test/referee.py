@@ -276,6 +276,8 @@ def hold_trial(program, real, rng):
         if move or is_shown:
             expect_picture(program, referee, due or HUMAN)
             program.expect(*map(referee.describe_reach, HUMAN + COMPUTER))
+        if move and action == "hint":
+            program.expect(f"The hint was {' '.join(move)}.")
         prompt = f"Trial after {len(tried)} move{'s' * (len(tried) != 1)}. " + {
             HUMAN: "Your move, or hint, back, keep or drop?",
             COMPUTER: "The computer's move, or hint, back, keep or drop?",
