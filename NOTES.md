@@ -62,6 +62,8 @@ None.
 - A tried move is announced as usual, with `Tried: ` before its first line.
 - After each tried move, move taken back and `look`, the trial's pond is drawn with the due side's
   reach, and all six farmers are listed, the player's first, each as if it moved next.
+- When `hint` has tried a move, a line such as `The hint was Y g4.` comes between the lists and the
+  prompt. Nothing else prints it.
 - When nobody can move, a move or `hint` only repeats the prompt, and no winner is named.
 - A hint is repeatable under a seed. Asking again after `back` gives the same one.
 - `back` with no tried move says so, and stays in the trial. `keep` with none is `drop`, which shows

@@ -245,6 +245,9 @@ fn try_hint(edit trial: Trial, level: Level, rng: random.Rng, has_color: Bool) {
   move = opponent.choose(trial.position().pond, side, level, edit spare)
     else panic("a side only gets a turn if it has a move")
   try_move(edit trial, move, has_color)
+
+  // In a small window, the picture has pushed the `Tried: ` line out of sight.
+  Console.print("The hint was {move.farmer.label} {move.to.name()}.")
 }
 
 // `wanted` is the latest command of a trial that began with `first`.
