@@ -117,8 +117,17 @@ test "help, look, quit and the end of input" with scenarios {
   })
 }
 
-test "help explains each command of a trial" {
-  expect help.contains("\n  {each("try", "hint", "back", "keep", "drop")} ")
+test "help explains each command" {
+  word = each("2 e3", "look", "help", "quit", "try", "hint", "back", "keep", "drop")
+  expect help.contains("\n  {word} ")
+}
+
+test "all that help prints fits a window of 80 by 24, with the prompt" with scenarios {
+  with_tool(() => {
+    printed = replies("help\n")[0]
+    expect printed.count("\n") <= 22
+    expect printed.lines().all(line => line.char_count() <= 80)
+  })
 }
 
 test "typing every move over and over plays a game to its end" with scenarios {
