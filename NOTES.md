@@ -42,6 +42,7 @@ None.
 - A pinned farmer's line names each rod that bars at least one of its moves, in the screen's order.
 - When a side is passed over in the real game, that's announced once for the whole run of its rival's
   moves, even if the run begins the game. In a trial it isn't announced.
+- `help` prints at most 22 lines, of at most 80 characters.
 - Color is used only on a terminal, and not if NO_COLOR is set to something or TERM is `dumb`.
 - The levels look 1, 3 and 6 moves ahead, and a pass counts as a move. They choose at random among
   moves that are nearly equal. They count a pin against a side, and a stranding as nothing.
