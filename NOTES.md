@@ -25,6 +25,8 @@ None.
     and moves.
 14. Once I've typed a line that begins with `try`, no line moves for real or leaves the game until I type
     `keep` or `drop`.
+15. If all of the computer's moves in a trial came from hints, and I then really make my moves from it,
+    the computer answers as they showed.
 
 ## Other rules
 - Case and spaces of any kind in a command don't matter. An empty line is `look`, `q` is `quit` and `?`

@@ -15,6 +15,7 @@ A trial is a copy of the game in which you move both sides, as in 2 e3 and then
 X c4. The computer never replies, and nothing is real until you keep it.
   try     begin a trial, whatever follows (try 2 e3 begins one with that move)
   hint    try the move that the computer would choose for the side that's due
+          (it's the computer's real reply if all its tried moves were hints)
   back    take back the last tried move
   keep    end the trial, and make your moves from before the computer's first
   drop    end the trial, and keep nothing

@@ -202,11 +202,11 @@ fn show_trial(position: Position, has_color: Bool) {
   print_all(narration.describe_reach(position.pond, :computer))
 }
 
-fn try_move(edit trial: Trial, move: Move, has_color: Bool) {
+fn try_move(edit trial: Trial, move: Move, rng: random.Rng, has_color: Bool) {
   proved require trial.position().allows(move)
 
   before = trial.position().pond
-  trial.play(move) catch _ { panic("the move has passed the reach test") }
+  trial.play(move, rng) catch _ { panic("the move has passed the reach test") }
   Console.print("Tried: {narration.describe_move(before, move, trial.position().pond).join("\n")}")
   show_trial(trial.position(), has_color)
 }
@@ -229,22 +229,22 @@ fn try_typed_move(edit trial: Trial, named: Farmer?, to: Square, has_color: Bool
     return
   }
 
-  try_move(edit trial, move, has_color)
+  try_move(edit trial, move, trial.rng(), has_color)
 }
 
-fn try_hint(edit trial: Trial, level: Level, rng: random.Rng, has_color: Bool) {
+fn try_hint(edit trial: Trial, level: Level, has_color: Bool) {
   // A hint is the move that the computer's search chose, for the trial's pond.
   claim before Trial.play(tried, move) {
     last opponent.choose(tried.position().pond) returned some(chosen) and chosen == move
   }
 
   side = trial.position().turn else return
-
-  // A hint draws from a copy, so the real game's random choices stay as they would have been.
-  var spare = copy rng
-  move = opponent.choose(trial.position().pond, side, level, edit spare)
+  var rng = trial.rng()
+  move = opponent.choose(trial.position().pond, side, level, edit rng)
     else panic("a side only gets a turn if it has a move")
-  try_move(edit trial, move, has_color)
+
+  // As in the real game, the player's moves use up none of the computer's random numbers.
+  try_move(edit trial, move, if side == :computer { rng } else { trial.rng() }, has_color)
 
   // In a small window, the picture has pushed the `Tried: ` line out of sight.
   Console.print("The hint was {move.farmer.label} {move.to.name()}.")
@@ -272,7 +272,7 @@ fn run_trial(
 
   // A move is only tried if it was just typed, or a hint was just asked for.
   claim never uses Trial.play except [try_typed_move, try_hint]
-  claim before try_hint(_, _, _, _) { is_latest(first, :hint) }
+  claim before try_hint(_, _, _) { is_latest(first, :hint) }
   claim before try_typed_move(_, named, to, _) {
     is_latest(first, :move(named, to)) or is_latest(first, :try_move(named, to))
   }
@@ -286,7 +286,7 @@ fn run_trial(
   // No line that's typed in a trial leaves the game.
   claim if succeeds and result is none { last io.Reader.read_line returned none }
 
-  var trial = Trial.new(start), typed: Command? = first
+  var trial = Trial.new(start, rng), typed: Command? = first
   loop {
     invariant trial.start() == start
     invariant if typed is some(latest) { is_latest(first, latest) }
@@ -294,7 +294,7 @@ fn run_trial(
     match typed {
       some(:move(named, to) | :try_move(named, to)) =>
         try_typed_move(edit trial, named, to, has_color)
-      some(:hint) => try_hint(edit trial, level, rng, has_color)
+      some(:hint) => try_hint(edit trial, level, has_color)
       some(:back) => if trial.take_back() {
         show_trial(trial.position(), has_color)
       } else {

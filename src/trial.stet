@@ -1,10 +1,12 @@
 // A copy of the game in which the player moves both sides, and can take moves back.
+import random
 import ./game { Position, allows_all }
 import ./pond { Move }
 
-// `positions` has the one that the trial began from, and then the one after each move.
-pub type Trial { positions: List<Position>, pub readonly moves: List<Move> }
-  claim @positions.size == @moves.size + 1
+// `positions` has the one that the trial began from, and then the one after each move. `rngs` has
+// the computer's random numbers in each of those positions.
+pub type Trial { positions: List<Position>, rngs: List<random.Rng>, pub readonly moves: List<Move> }
+  claim @positions.size == @moves.size + 1 and @rngs.size == @positions.size
 
   // Each move is one that the real game would allow there, and has the result that it would have.
   claim every at, move in @moves {
@@ -13,24 +15,31 @@ pub type Trial { positions: List<Position>, pub readonly moves: List<Move> }
 
   claim every method { @start() == (old self).start() }
 
-pub fn Trial.new(start: Position) -> Trial {
+pub fn Trial.new(start: Position, rng: random.Rng) -> Trial {
   claim result.start() == start and result.position() == start and result.moves.is_empty()
+  claim result.rng() == rng
 
-  Trial { positions: [start], moves: [] }
+  Trial { positions: [start], rngs: [rng], moves: [] }
 }
 
 pub fn Trial.start(self) -> Position { @positions[0] }
 
 pub fn Trial.position(self) -> Position { @positions[@moves.size] }
 
-pub fn Trial.play(edit self, move: Move) {
+pub fn Trial.rng(self) -> random.Rng { @rngs[@moves.size] }
+
+// `rng` is the computer's random numbers, as this move leaves them.
+pub fn Trial.play(edit self, move: Move, rng: random.Rng) {
   claim succeeds == (old self).position().allows(move)
   claim if fails { self == old self }
   claim if succeeds {
     @position() == (old self).position().after(move) and @moves == old @moves + [move]
   }
 
+  claim if succeeds { @rngs == old @rngs + [rng] }
+
   @positions.push(@position().after(move))
+  @rngs.push(rng)
   @moves.push(move)
 }
 
@@ -44,10 +53,12 @@ pub fn Trial.take_back(edit self) -> Bool {
     @moves == (old @moves)[..@moves.size]
       and @moves.size == (old @moves).size - 1
       and @positions == (old @positions)[..@positions.size]
+      and @rngs == (old @rngs)[..@rngs.size]
   }
 
   if @moves.pop() is none { return false }
   _ = @positions.pop()
+  _ = @rngs.pop()
   true
 }
 

@@ -2,25 +2,34 @@ import ./game { Game, OutOfTurn }
 import ./helpers { move }
 import ./pond { Pond, Side }
 
+const any_rng = random.new(0)
+
 fn tried(moves: Str) -> Trial {
-  var trial = Trial.new(Game.new(:human, Pond.new()).position)
-  for word in moves.words() { trial.play(move(word)) }
+  var trial = Trial.new(Game.new(:human, Pond.new()).position, any_rng)
+  for word in moves.words() { trial.play(move(word), any_rng) }
   trial
+}
+
+// Generators have no `==`, so they're compared by the number that they'd give next.
+fn next_number(take rng: random.Rng) -> u64 { rng.next() }
+
+fn Trial.state(self) -> (List<Position>, List<u64>, List<Move>) {
+  (@positions, @rngs.map(rng => next_number(rng)), @moves)
 }
 
 test "the sides take turns" {
   var trial = tried("2e3")
-  expect trial.play(move("2e4")) fails OutOfTurn {}
-  trial.play(move("Xc4"))
+  expect trial.play(move("2e4"), any_rng) fails OutOfTurn {}
+  trial.play(move("Xc4"), any_rng)
   expect trial.position().turn == :human
 }
 
 test "taking back the first move brings back its limit" {
   var trial = tried("2e3")
   expect trial.take_back()
-  expect trial.play(move("2e4")) fails :too_far(2)
+  expect trial.play(move("2e4"), any_rng) fails :too_far(2)
   expect not trial.take_back()
-  expect trial == tried("")
+  expect trial.state() == tried("").state()
 }
 
 test "the moves to keep are the player's, up to the computer's first" {
@@ -32,17 +41,20 @@ test "a trial goes as a real game does to its end, and can be taken back all the
   first: Side,
   choices: [u8; 60],
 ) {
-  var game = Game.new(first, Pond.new()), trial = Trial.new(game.position), earlier = List<Trial>()
+  var game = Game.new(first, Pond.new())
+  var trial = Trial.new(game.position, any_rng)
+  var earlier = List<Trial>()
   for choice in choices {
     side = game.position.turn else break
     moves = game.position.pond.moves(side)
     next = moves[Int(choice) % moves.size]
     earlier.push(trial)
     game.play(next)
-    trial.play(next)
+    trial.play(next, random.new(choice))
     expect trial.position() == game.position
+    expect next_number(trial.rng()) == next_number(random.new(choice))
   }
 
-  for was in earlier.reversed() { expect trial.take_back() and trial == was }
+  for was in earlier.reversed() { expect trial.take_back() and trial.state() == was.state() }
   expect not trial.take_back()
 }
