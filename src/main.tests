@@ -293,6 +293,21 @@ test "a start that can't be used is refused with one line, and no game" with sce
   })
 }
 
+fn expect_advice_on_quotes(arguments: Str) {
+  run = run_command(arguments)
+  expect run.exit_code == 2 and run.stdout == ""
+  expect run.stderr
+    == "rods: a --start list with spaces needs quotes, as in --start '2e3, Xc4' (see --help)\n"
+}
+
+test "a list that lacks its quotes is refused with advice, as is any stray word" with scenarios {
+  with_tool(() => {
+    expect_advice_on_quotes("--start 2e3, Xc4")
+    expect_advice_on_quotes("--start 2 e3 --seed 1")
+    expect_advice_on_quotes("hard")
+  })
+}
+
 test "--help shows --start, and a second one adds to the first" with scenarios {
   with_tool(() => {
     expect run_command("--help").stdout.contains("\n  --start LIST ")
