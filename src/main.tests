@@ -308,6 +308,22 @@ test "a list that lacks its quotes is refused with advice, as is any stray word"
   })
 }
 
+test "wherever a list has spaces, the advice is given, and it works" (spaces: [Bool; 6])
+    with scenarios {
+  var list = "2"
+  for i, letter in "e3,Xc4".char_list() {
+    list.add(if spaces[i] { " {letter}" } else { "{letter}" })
+  }
+
+  with_tool(() => {
+    if list.has(' ') {
+      expect_advice_on_quotes("--start {list} {each("", "--second")}")
+    }
+
+    expect transcript("--start '{list}'", "") == transcript("--start 2e3,Xc4", "")
+  })
+}
+
 test "--help shows --start, and a second one adds to the first" with scenarios {
   with_tool(() => {
     expect run_command("--help").stdout.contains("\n  --start LIST ")
