@@ -76,6 +76,7 @@ claim before narration.describe_result(pond) {
 
 const help: Str = embed "help.txt"
 const how_to_move = "Type a farmer and a square, as in 2 e3, or else try 2 e3, look, help or quit."
+const needs_quotes = "a --start list with spaces needs quotes, as in --start '2e3, Xc4'"
 
 // Why a typed move can't be made.
 type Objection { message: Text }
@@ -402,7 +403,10 @@ fn play(options: Options, pond: Pond, has_color: Bool) {
 }
 
 fn main() -> u8 {
-  options = cli.read<Options>("rods") catch e { return cli.report(e) }
+  options = cli.read<Options>("rods") catch e {
+    return cli.report(if e.reason is :no_operands { cli.invalid("rods", needs_quotes) } else { e })
+  }
+
   pond = first_pond(options.start) catch e { return cli.report(cli.invalid("rods", e.message())) }
   has_color = Terminal.is_terminal(:output)
     and (Env.get("NO_COLOR")?.is_empty() else true)
