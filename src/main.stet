@@ -63,11 +63,17 @@ claim before Game.play(game, move) {
   }
 }
 
-// Only the computer's real moves use up its random numbers, so no trial or hint can change them.
-claim before real_reply(_, _, rng) {
+// The computer's random numbers, as its real moves have left them.
+spec fn is_real_rng(rng: random.Rng) -> Bool {
   (real_reply never called and last random.new returned fresh and identical(rng, fresh))
     or (last real_reply(rng: left) returned _ and identical(rng, left))
 }
+
+// Only the computer's real moves use up its random numbers, so no trial or hint can change them.
+claim before real_reply(_, _, rng) { is_real_rng(rng) }
+
+// A trial begins with the random numbers that the computer's next real move will draw on.
+claim before Trial.new(_, rng) { is_real_rng(rng) }
 
 // No result is announced while either side has a move.
 claim before narration.describe_result(pond) {
@@ -220,6 +226,7 @@ fn try_typed_move(edit trial: Trial, named: Farmer?, to: Square, has_color: Bool
       and trial.moves == old trial.moves + [move]
       and move.to == to
       and (named is none or named == move.farmer)
+      and identical(trial.rng(), old trial.rng())
   } else {
     trial == old trial
   }
@@ -237,6 +244,14 @@ fn try_hint(edit trial: Trial, level: Level, has_color: Bool) {
   // A hint is the move that the computer's search chose, for the trial's pond.
   claim before Trial.play(tried, move) {
     last opponent.choose(tried.position().pond) returned some(chosen) and chosen == move
+  }
+
+  // It draws on the trial's random numbers, and uses up just those that a real move would.
+  claim before opponent.choose(_, _, _, drawn) { identical(drawn, old trial.rng()) }
+  claim if old trial.position().turn == :computer {
+    last opponent.choose(rng: left) returned _ and identical(trial.rng(), left)
+  } else {
+    identical(trial.rng(), old trial.rng())
   }
 
   side = trial.position().turn else return
@@ -346,6 +361,10 @@ fn take_turn(
 }
 
 fn real_reply(pond: Pond, level: Level, edit rng: random.Rng) -> Move {
+  // Only the search draws on the random numbers, as in a hint.
+  claim before opponent.choose(_, _, _, drawn) { identical(drawn, old rng) }
+  claim last opponent.choose(rng: left) returned _ and identical(rng, left)
+
   opponent.choose(pond, :computer, level, edit rng)
     else panic("a side only gets a turn if it has a move")
 }
