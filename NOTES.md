@@ -22,7 +22,7 @@ None.
 12. A game never begins with a farmer anywhere but where I asked. One that I don't name is on its usual
     square.
 13. Without `--start`, every game goes as it did before there was such an option, given the same seed
-    and moves.
+    and moves. With or without it, a new version of the program plays the same game as the last.
 14. Once I've typed a line that begins with `try`, no line moves for real or leaves the game until I type
     `keep` or `drop`.
 15. If all of the computer's moves in a trial came from hints, and I then really make my moves from it,
