@@ -176,6 +176,14 @@ test "the owner's sessions are played out to the letter" with scenarios {
   })
 }
 
+// sessions/negative_seed.txt has all that's printed for the plain lines.
+test "a line may end with CR LF, and the last needs no ending" with scenarios {
+  with_tool(() => {
+    run = run_command("--seed -7", input: "2 f3\r\nf6\r\n2\u{a0}E3\r\n\r\n3 i5\r\n3 k3")
+    expect run == run_command("--seed -7", input: "2 f3\nf6\n2\u{a0}E3\n\n3 i5\n3 k3\n")
+  })
+}
+
 const your_prompt = "Trial after 0 moves. Your move, or hint, back, keep or drop?\n"
 const its_prompt = "Trial after 1 move. The computer's move, or hint, back, keep or drop?\n"
 
@@ -284,7 +292,9 @@ test "a start that can't be used is refused with one line, and no game" with sce
       ("2e3,2e4", "names 2 twice"),
       ("2e3 --start 2e4", "names 2 twice"),
       ("2c1", "would have both X and 2 on c1"),
+      ("1c1", "would have both 1 and X on c1"),
       ("Xe2,2c2", "would make the rods of X and 2 cross or touch"),
+      ("2c2,Xe2", "would make the rods of X and 2 cross or touch"),
     ] {
       run = run_command("--start {list}")
       expect run.exit_code == 2 and run.stdout == ""
