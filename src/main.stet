@@ -10,6 +10,7 @@ import ./picture
 import ./pond { Farmer, Move, Pond, Side, is_outcome }
 import ./start { first_pond }
 import ./trial { Trial }
+import ./typed_moves { is_playable, typed_move }
 
 // Rods Beneath the Pond: a rice-planting contest for water puppets.
 data Options {
@@ -84,9 +85,6 @@ const help: Str = embed "help.txt"
 const how_to_move = "Type a farmer and a square, as in 2 e3, or else try 2 e3, look, help or quit."
 const needs_quotes = "a --start list with spaces needs quotes, as in --start '2e3, Xc4'"
 
-// Why a typed move can't be made.
-type Objection { message: Text }
-
 fn print_all(lines: [Text]) {
   for line in lines { Console.print(line) }
 }
@@ -95,48 +93,6 @@ fn show_pond(pond: Pond, side: Side, has_color: Bool) {
   Console.print("")
   print_all(picture.draw(pond, side, has_color))
   Console.print("")
-}
-
-fn only_farmer_in_reach(pond: Pond, side: Side, to: Square) -> Farmer {
-  able = Farmer.all.filter(farmer => farmer.side == side and pond.can_reach(Move { farmer, to }))
-  if able is [farmer] { return farmer }
-  if able.is_empty() {
-    whose = if side == :human { "your" } else { "the computer's" }
-    fail Objection { message: "None of {whose} farmers can reach {to.name()}." }
-  }
-
-  choices = able.map(farmer => "{farmer.label} {to.name()}").join(" or ")
-  fail Objection { message: "Which farmer? Type {choices}." }
-}
-
-// A square alone makes a move exactly when just one of the side's farmers can reach it.
-spec fn is_playable(pond: Pond, side: Side, named: Farmer?, to: Square) -> Bool {
-  if named is some(farmer) {
-    return farmer.side == side and pond.can_reach(Move { farmer, to })
-  }
-
-  Farmer.all.count(farmer => farmer.side == side and pond.can_reach(Move { farmer, to })) == 1
-}
-
-// The move that the player typed for `side`, in the real game or in a trial.
-fn typed_move(pond: Pond, side: Side, named: Farmer?, to: Square) -> Move {
-  claim if succeeds {
-    result.farmer.side == side and result.to == to and pond.can_reach(result)
-  }
-
-  claim succeeds == is_playable(pond, side, named, to)
-  claim if succeeds and named is some(farmer) { result.farmer == farmer }
-
-  move = Move { farmer: named else only_farmer_in_reach(pond, side, to), to }
-  if move.farmer.side != side {
-    fail Objection { message: narration.describe_wrong_side(move.farmer) }
-  }
-
-  if pond.refusal(move) is some(reason) {
-    fail Objection { message: narration.describe_refusal(move, reason) }
-  }
-
-  move
 }
 
 fn show_choices(pond: Pond, has_color: Bool) {
@@ -187,8 +143,8 @@ fn ask_for_move(pond: Pond, edit input: io.Reader, has_color: Bool) -> Answer? {
 
     match typed {
       :move(named, to) => {
-        move = typed_move(pond, :human, named, to) catch Objection { message } {
-          Console.print(message)
+        move = typed_move(pond, :human, named, to) catch objection {
+          Console.print(narration.describe_objection(objection))
           continue
         }
 
@@ -232,8 +188,8 @@ fn try_typed_move(edit trial: Trial, named: Farmer?, to: Square, has_color: Bool
   }
 
   side = trial.position().turn else return
-  move = typed_move(trial.position().pond, side, named, to) catch Objection { message } {
-    Console.print(message)
+  move = typed_move(trial.position().pond, side, named, to) catch objection {
+    Console.print(narration.describe_objection(objection))
     return
   }
 

@@ -50,12 +50,6 @@ test "a mistake is explained, and costs nothing" with scenarios {
   })
 }
 
-test "a blocked move names the rod in its way" {
-  expect typed_move(played("1a3 Xc4"), :human, :one, at("d3")) fails Objection {
-    message: "1 can't move to d3: the rod of X is in the way.",
-  }
-}
-
 fn moves_told(output: Str) -> List<Text> {
   output.lines().filter(line => line.contains(" glides ")).map(line => copy line)
 }

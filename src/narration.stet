@@ -1,10 +1,13 @@
 // The sentences that tell the player what happened, and what they can do.
 import ./picture { puppet_mark }
 import ./pond { Farmer, Move, Pond, Refusal, Side, Standing }
+import ./typed_moves { Objection }
 
 fn name(farmer: Farmer) -> Text {
   if farmer.side == :human { "Your {farmer.label}" } else { "The computer's {farmer.label}" }
 }
+
+fn as_typed(move: Move) -> Text { "{move.farmer.label} {move.to.name()}" }
 
 table change_of_standing(before: Standing, after: Standing) -> Str? {
   :free            | :pinned   => "is pinned!"
@@ -46,7 +49,7 @@ pub table describe_pass(stuck: Side) -> Str {
   :computer => "The computer has no move, so you play on until it does."
 }
 
-pub fn describe_refusal(move: Move, reason: Refusal) -> Text {
+fn describe_refusal(move: Move, reason: Refusal) -> Text {
   why = match reason {
     :already_planted => "it's already planted"
     :not_straight => "farmers glide along a row, a column or a diagonal"
@@ -57,10 +60,21 @@ pub fn describe_refusal(move: Move, reason: Refusal) -> Text {
   "{move.farmer.label} can't move to {move.to.name()}: {why}."
 }
 
-pub fn describe_wrong_side(farmer: Farmer) -> Text {
+fn describe_wrong_side(farmer: Farmer) -> Text {
   match farmer.side {
     :computer => "{farmer.label} is the computer's farmer. Yours are 1, 2 and 3."
     :human => "{farmer.label} is your farmer. The computer's are X, Y and Z."
+  }
+}
+
+pub fn describe_objection(objection: Objection) -> Text {
+  match objection {
+    :none_in_reach(:human, to) => "None of your farmers can reach {to.name()}."
+    :none_in_reach(:computer, to) => "None of the computer's farmers can reach {to.name()}."
+    :several_in_reach(able, to) =>
+      "Which farmer? Type {able.map(farmer => as_typed(Move { farmer, to })).join(" or ")}."
+    :wrong_side(farmer) => describe_wrong_side(farmer)
+    :refused(move, reason) => describe_refusal(move, reason)
   }
 }
 
