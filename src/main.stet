@@ -81,10 +81,6 @@ claim before narration.describe_result(pond) {
   not has_move(pond, :human) and not has_move(pond, :computer)
 }
 
-const help: Str = embed "help.txt"
-const how_to_move = "Type a farmer and a square, as in 2 e3, or else try 2 e3, look, help or quit."
-const needs_quotes = "a --start list with spaces needs quotes, as in --start '2e3, Xc4'"
-
 fn print_all(lines: [Text]) {
   for line in lines { Console.print(line) }
 }
@@ -134,10 +130,10 @@ fn ask_for_move(pond: Pond, edit input: io.Reader, has_color: Bool) -> Answer? {
 
   show_choices(pond, has_color)
   loop {
-    Console.print("Your move?")
+    Console.print(narration.real_prompt)
     line = try input.read_line()
     typed = command.parse(line.utf8_lossy()) else {
-      Console.print(how_to_move)
+      Console.print(narration.how_to_move)
       continue
     }
 
@@ -151,9 +147,9 @@ fn ask_for_move(pond: Pond, edit input: io.Reader, has_color: Bool) -> Answer? {
         return :move(move)
       }
       :trial | :try_move(_, _) | :bad_try | :hint => return :trial(typed)
-      :back | :keep | :drop => Console.print("There's no trial. Type try to begin one.")
+      :back | :keep | :drop => Console.print(narration.no_trial)
       :look => show_choices(pond, has_color)
-      :help => Console.print(help)
+      :help => Console.print(narration.help)
       :quit => return none
     }
   }
@@ -170,7 +166,7 @@ fn try_move(edit trial: Trial, move: Move, rng: random.Rng, has_color: Bool) {
 
   before = trial.position().pond
   trial.play(move, rng) catch _ { panic("the move has passed the reach test") }
-  Console.print("Tried: {narration.describe_move(before, move, trial.position().pond).join("\n")}")
+  Console.print(narration.describe_tried_move(before, move, trial.position().pond))
   show_trial(trial.position(), has_color)
 }
 
@@ -219,7 +215,7 @@ fn try_hint(edit trial: Trial, level: Level, has_color: Bool) {
   try_move(edit trial, move, if side == :computer { rng } else { trial.rng() }, has_color)
 
   // In a small window, the picture has pushed the `Tried: ` line out of sight.
-  Console.print("The hint was {move.farmer.label} {move.to.name()}.")
+  Console.print(narration.describe_hint(move))
 }
 
 // `wanted` is the latest command of a trial that began with `first`.
@@ -270,15 +266,14 @@ fn run_trial(
       some(:back) => if trial.take_back() {
         show_trial(trial.position(), has_color)
       } else {
-        Console.print("There's nothing to take back.")
+        Console.print(narration.nothing_to_take_back)
       }
       some(:keep) => return trial.moves_to_keep()
       some(:drop) => return List<Move>()
       some(:trial | :look) => show_trial(trial.position(), has_color)
-      some(:help) => Console.print(help)
-      some(:quit) =>
-        Console.print("This is a trial. Type drop to end it, and then quit to leave the game.")
-      some(:bad_try) | none => Console.print(how_to_move)
+      some(:help) => Console.print(narration.help)
+      some(:quit) => Console.print(narration.drop_before_quitting)
+      some(:bad_try) | none => Console.print(narration.how_to_move)
     }
 
     Console.print(narration.trial_prompt(trial.moves.size, trial.position().turn))
@@ -353,7 +348,7 @@ fn play(options: Options, pond: Pond, has_color: Bool) {
   while game.position.turn is some(side) {
     moves: List<Move> = match side {
       :human => take_turn(game.position, options.level, rng, edit input, has_color) else {
-        Console.print("You leave the rehearsal, with the game unfinished.")
+        Console.print(narration.farewell)
         return
       }
       :computer => [real_reply(game.position.pond, options.level, edit rng)]
@@ -377,19 +372,20 @@ fn play(options: Options, pond: Pond, has_color: Bool) {
   Console.print(narration.describe_result(game.position.pond))
 }
 
+fn refuse(problem: LogLine) -> u8 { cli.report(cli.invalid("rods", problem)) }
+
 fn main() -> u8 {
   options = cli.read<Options>("rods") catch e {
-    return cli.report(if e.reason is :no_operands { cli.invalid("rods", needs_quotes) } else { e })
+    if e.reason is :no_operands { return refuse(narration.needs_quotes) }
+    return cli.report(e)
   }
 
-  pond = first_pond(options.start) catch e { return cli.report(cli.invalid("rods", e.message())) }
+  pond = first_pond(options.start) catch e { return refuse(narration.describe_bad_start(e)) }
   has_color = Terminal.is_terminal(:output)
     and (Env.get("NO_COLOR")?.is_empty() else true)
     and Env.get("TERM") != "dumb"
-  Console.print(
-    "RODS BENEATH THE POND\nPlant more rice than the computer. No rod may touch another, even as it swings."
-  )
-  Console.print(how_to_move)
+  Console.print(narration.greeting)
+  Console.print(narration.how_to_move)
   play(options, pond, has_color) catch e { return io.report(1, "rods: {e}") }
   0
 }

@@ -1,7 +1,8 @@
 // These tests run the real main on a simulated machine.
 import server/scenarios { becomes_true, run_command, start_command }
 import ./geometry { all_squares }
-import ./helpers { at, played }
+import ./helpers { played }
+import ./narration { help, how_to_move }
 
 fn with_tool(scene: fn()) { scenarios.run(main, autostart: false, scene) }
 

@@ -1,7 +1,27 @@
 // The sentences that tell the player what happened, and what they can do.
 import ./picture { puppet_mark }
 import ./pond { Farmer, Move, Pond, Refusal, Side, Standing }
+import ./start { BadStart }
 import ./typed_moves { Objection }
+
+pub const greeting = """
+  RODS BENEATH THE POND
+  Plant more rice than the computer. No rod may touch another, even as it swings.
+  """
+
+pub const how_to_move =
+  "Type a farmer and a square, as in 2 e3, or else try 2 e3, look, help or quit."
+
+pub const help: Str = embed "help.txt"
+pub const real_prompt = "Your move?"
+pub const farewell = "You leave the rehearsal, with the game unfinished."
+pub const no_trial = "There's no trial. Type try to begin one."
+pub const nothing_to_take_back = "There's nothing to take back."
+
+pub const drop_before_quitting =
+  "This is a trial. Type drop to end it, and then quit to leave the game."
+
+pub const needs_quotes = "a --start list with spaces needs quotes, as in --start '2e3, Xc4'"
 
 fn name(farmer: Farmer) -> Text {
   if farmer.side == :human { "Your {farmer.label}" } else { "The computer's {farmer.label}" }
@@ -43,6 +63,12 @@ pub fn describe_move(before: Pond, move: Move, after: Pond) -> List<Text> {
 
   lines
 }
+
+pub fn describe_tried_move(before: Pond, move: Move, after: Pond) -> Text {
+  "Tried: {describe_move(before, move, after).join("\n")}"
+}
+
+pub fn describe_hint(move: Move) -> Text { "The hint was {as_typed(move)}." }
 
 pub table describe_pass(stuck: Side) -> Str {
   :human    => "You have no move, so the computer plays on until you do."
@@ -113,4 +139,16 @@ pub fn describe_result(pond: Pond) -> Text {
   }
 
   "Nobody can move, and the drums stop. {verdict}"
+}
+
+pub fn describe_bad_start(problem: BadStart) -> LogLine {
+  match problem {
+    :empty => "--start needs at least one farmer and square, as in 2e3,Xc4"
+    :bad_item(item) => "--start has {item}, which isn't a farmer and a square of the pond"
+    :named_twice(farmer) => "--start names {farmer.label} twice"
+    :clash(:same_square(a, b, square)) =>
+      "--start would have both {a.label} and {b.label} on {square.name()}"
+    :clash(:rods_touch(a, b)) =>
+      "--start would make the rods of {a.label} and {b.label} cross or touch"
+  }
 }

@@ -5,18 +5,6 @@ import ./pond { Clash, Farmer, Pond, Start }
 // Why a list can't be used.
 pub type BadStart = empty | bad_item(Text) | named_twice(Farmer) | clash(Clash)
 
-pub fn BadStart.message(self) -> LogLine {
-  match self {
-    :empty => "--start needs at least one farmer and square, as in 2e3,Xc4"
-    :bad_item(item) => "--start has {item}, which isn't a farmer and a square of the pond"
-    :named_twice(farmer) => "--start names {farmer.label} twice"
-    :clash(:same_square(a, b, square)) =>
-      "--start would have both {a.label} and {b.label} on {square.name()}"
-    :clash(:rods_touch(a, b)) =>
-      "--start would make the rods of {a.label} and {b.label} cross or touch"
-  }
-}
-
 fn items_of(list: Str) -> List<Text> {
   text = command.without_spaces(list)
   if text.is_empty() { fail BadStart.empty }
