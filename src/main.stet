@@ -2,11 +2,11 @@ import cli
 import io
 import random
 import ./command { Command, begins_with_try }
+import ./display { print_all, show_choices, show_pond, show_trial }
 import ./game { Game, Position, allows_all, has_move }
 import ./geometry { Square }
 import ./narration
 import ./opponent { Level }
-import ./picture
 import ./pond { Farmer, Move, Pond, Side, is_outcome }
 import ./start { first_pond }
 import ./trial { Trial }
@@ -81,26 +81,11 @@ claim before narration.describe_result(pond) {
   not has_move(pond, :human) and not has_move(pond, :computer)
 }
 
-fn print_all(lines: [Text]) {
-  for line in lines { Console.print(line) }
-}
-
-fn show_pond(pond: Pond, side: Side, has_color: Bool) {
-  Console.print("")
-  print_all(picture.draw(pond, side, has_color))
-  Console.print("")
-}
-
-fn show_choices(pond: Pond, has_color: Bool) {
-  show_pond(pond, :human, has_color)
-  print_all(narration.describe_reach(pond, :human))
-}
-
 // What the player does on their turn: a real move, or a trial that begins with this command.
 type Answer = move(Move) | trial(Command)
 
 // Asks until it gets a legal move or a trial. Returns none if the player quits or the input ends.
-fn ask_for_move(pond: Pond, edit input: io.Reader, has_color: Bool) -> Answer? {
+fn ask_for_move(pond: Pond, edit input: io.Reader) -> Answer? {
   claim if succeeds and result is some(:move(move)) {
     move.farmer.side == :human and pond.can_reach(move)
   }
@@ -128,7 +113,7 @@ fn ask_for_move(pond: Pond, edit input: io.Reader, has_color: Bool) -> Answer? {
     last command.parse returned some(:quit) or last io.Reader.read_line returned none
   }
 
-  show_choices(pond, has_color)
+  show_choices(pond)
   loop {
     Console.print(narration.real_prompt)
     line = try input.read_line()
@@ -148,29 +133,23 @@ fn ask_for_move(pond: Pond, edit input: io.Reader, has_color: Bool) -> Answer? {
       }
       :trial | :try_move(_, _) | :bad_try | :hint => return :trial(typed)
       :back | :keep | :drop => Console.print(narration.no_trial)
-      :look => show_choices(pond, has_color)
+      :look => show_choices(pond)
       :help => Console.print(narration.help)
       :quit => return none
     }
   }
 }
 
-fn show_trial(position: Position, has_color: Bool) {
-  show_pond(position.pond, position.turn else :human, has_color)
-  print_all(narration.describe_reach(position.pond, :human))
-  print_all(narration.describe_reach(position.pond, :computer))
-}
-
-fn try_move(edit trial: Trial, move: Move, rng: random.Rng, has_color: Bool) {
+fn try_move(edit trial: Trial, move: Move, rng: random.Rng) {
   proved require trial.position().allows(move)
 
   before = trial.position().pond
   trial.play(move, rng) catch _ { panic("the move has passed the reach test") }
   Console.print(narration.describe_tried_move(before, move, trial.position().pond))
-  show_trial(trial.position(), has_color)
+  show_trial(trial.position())
 }
 
-fn try_typed_move(edit trial: Trial, named: Farmer?, to: Square, has_color: Bool) {
+fn try_typed_move(edit trial: Trial, named: Farmer?, to: Square) {
   // It's accepted on the same terms as in the real game. If not, the trial stays as it was.
   spec was = old trial.position()
   claim if was.turn is some(side) and is_playable(was.pond, side, named, to) {
@@ -189,10 +168,10 @@ fn try_typed_move(edit trial: Trial, named: Farmer?, to: Square, has_color: Bool
     return
   }
 
-  try_move(edit trial, move, trial.rng(), has_color)
+  try_move(edit trial, move, trial.rng())
 }
 
-fn try_hint(edit trial: Trial, level: Level, has_color: Bool) {
+fn try_hint(edit trial: Trial, level: Level) {
   // A hint is the move that the computer's search chose, for the trial's pond.
   claim before Trial.play(tried, move) {
     last opponent.choose(tried.position().pond) returned some(chosen) and chosen == move
@@ -212,7 +191,7 @@ fn try_hint(edit trial: Trial, level: Level, has_color: Bool) {
     else panic("a side only gets a turn if it has a move")
 
   // As in the real game, the player's moves use up none of the computer's random numbers.
-  try_move(edit trial, move, if side == :computer { rng } else { trial.rng() }, has_color)
+  try_move(edit trial, move, if side == :computer { rng } else { trial.rng() })
 
   // In a small window, the picture has pushed the `Tried: ` line out of sight.
   Console.print(narration.describe_hint(move))
@@ -232,7 +211,6 @@ fn run_trial(
   level: Level,
   rng: random.Rng,
   edit input: io.Reader,
-  has_color: Bool,
 ) -> List<Move>? {
   claim if succeeds and result is some(kept) {
     allows_all(start, kept) and every move in kept { move.farmer.side == :human }
@@ -240,8 +218,8 @@ fn run_trial(
 
   // A move is only tried if it was just typed, or a hint was just asked for.
   claim never uses Trial.play except [try_typed_move, try_hint]
-  claim before try_hint(_, _, _) { is_latest(first, :hint) }
-  claim before try_typed_move(_, named, to, _) {
+  claim before try_hint(_, _) { is_latest(first, :hint) }
+  claim before try_typed_move(_, named, to) {
     is_latest(first, :move(named, to)) or is_latest(first, :try_move(named, to))
   }
 
@@ -260,17 +238,16 @@ fn run_trial(
     invariant if typed is some(latest) { is_latest(first, latest) }
 
     match typed {
-      some(:move(named, to) | :try_move(named, to)) =>
-        try_typed_move(edit trial, named, to, has_color)
-      some(:hint) => try_hint(edit trial, level, has_color)
+      some(:move(named, to) | :try_move(named, to)) => try_typed_move(edit trial, named, to)
+      some(:hint) => try_hint(edit trial, level)
       some(:back) => if trial.take_back() {
-        show_trial(trial.position(), has_color)
+        show_trial(trial.position())
       } else {
         Console.print(narration.nothing_to_take_back)
       }
       some(:keep) => return trial.moves_to_keep()
       some(:drop) => return List<Move>()
-      some(:trial | :look) => show_trial(trial.position(), has_color)
+      some(:trial | :look) => show_trial(trial.position())
       some(:help) => Console.print(narration.help)
       some(:quit) => Console.print(narration.drop_before_quitting)
       some(:bad_try) | none => Console.print(narration.how_to_move)
@@ -293,7 +270,6 @@ fn take_turn(
   level: Level,
   rng: random.Rng,
   edit input: io.Reader,
-  has_color: Bool,
 ) -> List<Move>? {
   // After any line that begins with `try`, only `keep` or `drop` leads back to the real game.
   claim if succeeds and result is not none {
@@ -305,9 +281,9 @@ fn take_turn(
     not has_typed_try() or last io.Reader.read_line returned none
   }
 
-  match try ask_for_move(position.pond, edit input, has_color) {
+  match try ask_for_move(position.pond, edit input) {
     :move(move) => [move]
-    :trial(first) => run_trial(position, first, level, rng, edit input, has_color)
+    :trial(first) => run_trial(position, first, level, rng, edit input)
   }
 }
 
@@ -320,7 +296,7 @@ fn real_reply(pond: Pond, level: Level, edit rng: random.Rng) -> Move {
     else panic("a side only gets a turn if it has a move")
 }
 
-fn play(options: Options, pond: Pond, has_color: Bool) {
+fn play(options: Options, pond: Pond) {
   claim Game.new called
 
   // It's played through to its result, unless the player leaves.
@@ -347,7 +323,7 @@ fn play(options: Options, pond: Pond, has_color: Bool) {
 
   while game.position.turn is some(side) {
     moves: List<Move> = match side {
-      :human => take_turn(game.position, options.level, rng, edit input, has_color) else {
+      :human => take_turn(game.position, options.level, rng, edit input) else {
         Console.print(narration.farewell)
         return
       }
@@ -368,7 +344,7 @@ fn play(options: Options, pond: Pond, has_color: Bool) {
     }
   }
 
-  show_pond(game.position.pond, :human, has_color)
+  show_pond(game.position.pond, :human)
   Console.print(narration.describe_result(game.position.pond))
 }
 
@@ -381,11 +357,8 @@ fn main() -> u8 {
   }
 
   pond = first_pond(options.start) catch e { return refuse(narration.describe_bad_start(e)) }
-  has_color = Terminal.is_terminal(:output)
-    and (Env.get("NO_COLOR")?.is_empty() else true)
-    and Env.get("TERM") != "dumb"
   Console.print(narration.greeting)
   Console.print(narration.how_to_move)
-  play(options, pond, has_color) catch e { return io.report(1, "rods: {e}") }
+  play(options, pond) catch e { return io.report(1, "rods: {e}") }
   0
 }
