@@ -5,9 +5,6 @@ import ./pond { Farmer }
 
 pub type Command =
   | move(Farmer?, Square)  // The farmer is none if the player named only the square.
-  | try_move(Farmer?, Square)
-  | bad_try  // It begins with try, but the rest isn't understood.
-  | trial
   | hint
   | back
   | keep
@@ -15,6 +12,10 @@ pub type Command =
   | look
   | help
   | quit
+  | unknown
+
+// A line is a command, with or without `try` before it.
+pub data Typed { command: Command, has_try: Bool = false }
 
 pub fn without_spaces(text: Str) -> Text { unicode.words(text).join("") }
 
@@ -34,13 +35,13 @@ pub spec fn begins_with_try(line: Str) -> Bool {
   without_spaces(line).lower_ascii().starts_with("try")
 }
 
-// Case and spaces don't matter.
-pub fn parse(line: Str) -> Command? {
-  claim begins_with_try(line) == (result is some(:trial | :try_move(_, _) | :bad_try))
+fn move_or_unknown(text: Str) -> Command {
+  (named, to) = parse_move(text) else return :unknown
+  :move(named, to)
+}
 
-  text = without_spaces(line).lower_ascii()
-  match text[..] {
-    "try" => :trial
+fn command_named(text: Str) -> Command {
+  match text {
     "hint" => :hint
     "back" => :back
     "keep" => :keep
@@ -48,12 +49,17 @@ pub fn parse(line: Str) -> Command? {
     "" | "look" => :look
     "help" | "?" => :help
     "quit" | "q" => :quit
-    else => if text.strip_prefix("try") is some(rest) {
-      (named, to) = parse_move(rest) else return :bad_try
-      :try_move(named, to)
-    } else {
-      (named, to) = try parse_move(text)
-      :move(named, to)
-    }
+    else => move_or_unknown(text)
   }
+}
+
+// Case and spaces don't matter.
+pub fn parse(line: Str) -> Typed {
+  claim result.has_try == begins_with_try(line)
+
+  text = without_spaces(line).lower_ascii()
+  rest = text.strip_prefix("try") else return Typed { command: command_named(text) }
+
+  // Only a move is understood after `try`, which by itself shows the trial.
+  Typed { command: if rest.is_empty() { :look } else { move_or_unknown(rest) }, has_try: true }
 }

@@ -1,7 +1,7 @@
 import cli
 import io
 import random
-import ./command { Command, begins_with_try }
+import ./command { Command, Typed, begins_with_try }
 import ./display { print_all, show_choices, show_pond, show_trial }
 import ./game { Game, Position, allows_all, has_move }
 import ./geometry { Square }
@@ -47,8 +47,8 @@ claim before opponent.choose(_, _, level, _) {
 // The player's farmers only make the moves that the player asks for, or keeps from a trial.
 claim before Game.play(_, move) {
   if move.farmer.side == :human {
-    (last ask_for_move returned some(:move(asked)) and asked == move)
-      or (last ask_for_move returned some(:trial(_))
+    (last ask_for_move returned some(:real_move(asked)) and asked == move)
+      or (last ask_for_move returned some(:begin_trial(_))
         and last run_trial returned some(kept)
         and kept.has(move))
   }
@@ -81,61 +81,63 @@ claim before narration.describe_result(pond) {
   not has_move(pond, :human) and not has_move(pond, :computer)
 }
 
-// What the player does on their turn: a real move, or a trial that begins with this command.
-type Answer = move(Move) | trial(Command)
+// What the player asks for at the real prompt.
+type Answer = real_move(Move) | begin_trial(first: Command)
 
 // Asks until it gets a legal move or a trial. Returns none if the player quits or the input ends.
 fn ask_for_move(pond: Pond, edit input: io.Reader) -> Answer? {
-  claim if succeeds and result is some(:move(move)) {
+  claim if succeeds and result is some(:real_move(move)) {
     move.farmer.side == :human and pond.can_reach(move)
   }
 
   // The move is the one that was typed last.
-  claim if succeeds and result is some(:move(move)) {
-    last command.parse returned some(:move(named, to))
+  claim if succeeds and result is some(:real_move(move)) {
+    last command.parse returned Typed { command: :move(named, to), has_try: false }
       and move.to == to
       and (named is none or named == move.farmer)
   }
 
-  // A trial only begins with the command that was typed last.
-  claim if succeeds and result is some(:trial(first)) {
-    last command.parse returned some(typed) and typed == first and typed is not :move(_, _)
+  // A trial only begins with the command that was typed last, and only after `try` or for a hint.
+  claim if succeeds and result is some(:begin_trial(first)) {
+    last command.parse returned typed
+      and typed.command == first
+      and (typed.has_try or first is :hint)
   }
 
   // It never asks again after a good move.
   claim before io.Reader.read_line(_, _) {
-    not (last command.parse returned some(:move(named, to))
+    not (last command.parse returned Typed { command: :move(named, to), .. }
       and is_playable(pond, :human, named, to))
   }
 
   // The player only leaves by quitting, or by ending the input.
   claim if succeeds and result is none {
-    last command.parse returned some(:quit) or last io.Reader.read_line returned none
+    last command.parse returned Typed { command: :quit, has_try: false }
+      or last io.Reader.read_line returned none
   }
 
   show_choices(pond)
   loop {
     Console.print(narration.real_prompt)
     line = try input.read_line()
-    typed = command.parse(line.utf8_lossy()) else {
-      Console.print(narration.how_to_move)
-      continue
-    }
+    typed = command.parse(line.utf8_lossy())
+    if typed.has_try { return :begin_trial(typed.command) }
 
-    match typed {
+    match typed.command {
       :move(named, to) => {
         move = typed_move(pond, :human, named, to) catch objection {
           Console.print(narration.describe_objection(objection))
           continue
         }
 
-        return :move(move)
+        return :real_move(move)
       }
-      :trial | :try_move(_, _) | :bad_try | :hint => return :trial(typed)
+      :hint => return :begin_trial(:hint)
       :back | :keep | :drop => Console.print(narration.no_trial)
       :look => show_choices(pond)
       :help => Console.print(narration.help)
       :quit => return none
+      :unknown => Console.print(narration.how_to_move)
     }
   }
 }
@@ -200,7 +202,7 @@ fn try_hint(edit trial: Trial, level: Level) {
 // `wanted` is the latest command of a trial that began with `first`.
 spec fn is_latest(first: Command, wanted: Command) -> Bool {
   (command.parse never called and first == wanted)
-    or (last command.parse returned some(typed) and typed == wanted)
+    or (last command.parse returned typed and typed.command == wanted)
 }
 
 // Runs a trial, from the command that began it, and returns the moves to make in the real game.
@@ -219,9 +221,7 @@ fn run_trial(
   // A move is only tried if it was just typed, or a hint was just asked for.
   claim never uses Trial.play except [try_typed_move, try_hint]
   claim before try_hint(_, _) { is_latest(first, :hint) }
-  claim before try_typed_move(_, named, to) {
-    is_latest(first, :move(named, to)) or is_latest(first, :try_move(named, to))
-  }
+  claim before try_typed_move(_, named, to) { is_latest(first, :move(named, to)) }
 
   // Moves are only kept by `keep`, which passes on all that the trial has to keep.
   claim if succeeds and result is some(kept) {
@@ -232,30 +232,30 @@ fn run_trial(
   // No line that's typed in a trial leaves the game.
   claim if succeeds and result is none { last io.Reader.read_line returned none }
 
-  var trial = Trial.new(start, rng), typed: Command? = first
+  var trial = Trial.new(start, rng), latest = first
   loop {
     invariant trial.start() == start
-    invariant if typed is some(latest) { is_latest(first, latest) }
+    invariant is_latest(first, latest)
 
-    match typed {
-      some(:move(named, to) | :try_move(named, to)) => try_typed_move(edit trial, named, to)
-      some(:hint) => try_hint(edit trial, level)
-      some(:back) => if trial.take_back() {
+    match latest {
+      :move(named, to) => try_typed_move(edit trial, named, to)
+      :hint => try_hint(edit trial, level)
+      :back => if trial.take_back() {
         show_trial(trial.position())
       } else {
         Console.print(narration.nothing_to_take_back)
       }
-      some(:keep) => return trial.moves_to_keep()
-      some(:drop) => return List<Move>()
-      some(:trial | :look) => show_trial(trial.position())
-      some(:help) => Console.print(narration.help)
-      some(:quit) => Console.print(narration.drop_before_quitting)
-      some(:bad_try) | none => Console.print(narration.how_to_move)
+      :keep => return trial.moves_to_keep()
+      :drop => return List<Move>()
+      :look => show_trial(trial.position())
+      :help => Console.print(narration.help)
+      :quit => Console.print(narration.drop_before_quitting)
+      :unknown => Console.print(narration.how_to_move)
     }
 
     Console.print(narration.trial_prompt(trial.moves.size, trial.position().turn))
     line = try input.read_line()
-    typed = command.parse(line.utf8_lossy())
+    latest = command.parse(line.utf8_lossy()).command  // Within a trial, `try` adds nothing.
   }
 }
 
@@ -273,7 +273,8 @@ fn take_turn(
 ) -> List<Move>? {
   // After any line that begins with `try`, only `keep` or `drop` leads back to the real game.
   claim if succeeds and result is not none {
-    not has_typed_try() or last command.parse returned some(:keep | :drop)
+    not has_typed_try()
+      or last command.parse returned Typed { command: :keep | :drop, has_try: false }
   }
 
   // Until then, only the end of the input leaves it.
@@ -282,8 +283,8 @@ fn take_turn(
   }
 
   match try ask_for_move(position.pond, edit input) {
-    :move(move) => [move]
-    :trial(first) => run_trial(position, first, level, rng, edit input)
+    :real_move(move) => [move]
+    :begin_trial(first) => run_trial(position, first, level, rng, edit input)
   }
 }
 
