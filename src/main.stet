@@ -155,8 +155,8 @@ fn try_typed_move(edit trial: Trial, named: Farmer?, to: Square) {
   // It's accepted on the same terms as in the real game. If not, the trial stays as it was.
   spec was = old trial.position()
   claim if was.turn is some(side) and is_playable(was.pond, side, named, to) {
-    trial.moves.last() is some(move)
-      and trial.moves == old trial.moves + [move]
+    trial.moves().last() is some(move)
+      and trial.moves() == old trial.moves() + [move]
       and move.to == to
       and (named is none or named == move.farmer)
       and identical(trial.rng(), old trial.rng())
@@ -253,7 +253,7 @@ fn run_trial(
       :unknown => Console.print(narration.how_to_move)
     }
 
-    Console.print(narration.trial_prompt(trial.moves.size, trial.position().turn))
+    Console.print(narration.trial_prompt(trial.moves().size, trial.position().turn))
     line = try input.read_line()
     latest = command.parse(line.utf8_lossy()).command  // Within a trial, `try` adds nothing.
   }

@@ -13,8 +13,9 @@ fn tried(moves: Str) -> Trial {
 // Generators have no `==`, so they're compared by the number that they'd give next.
 fn next_number(take rng: random.Rng) -> u64 { rng.next() }
 
-fn Trial.state(self) -> (List<Position>, List<u64>, List<Move>) {
-  (@positions, @rngs.map(rng => next_number(rng)), @moves)
+fn Trial.history(self) -> (List<Position>, List<u64>, List<Move>) {
+  states = [@first] + @steps.map(step => step.after)
+  (states.map(state => state.position), states.map(state => next_number(state.rng)), @moves())
 }
 
 test "the sides take turns" {
@@ -29,7 +30,7 @@ test "taking back the first move brings back its limit" {
   expect trial.take_back()
   expect trial.play(move("2e4"), any_rng) fails :too_far(2)
   expect not trial.take_back()
-  expect trial.state() == tried("").state()
+  expect trial.history() == tried("").history()
 }
 
 test "the moves to keep are the player's, up to the computer's first" {
@@ -55,6 +56,9 @@ test "a trial goes as a real game does to its end, and can be taken back all the
     expect next_number(trial.rng()) == next_number(random.new(choice))
   }
 
-  for was in earlier.reversed() { expect trial.take_back() and trial.state() == was.state() }
+  for was in earlier.reversed() {
+    expect trial.take_back() and trial.history() == was.history()
+  }
+
   expect not trial.take_back()
 }
