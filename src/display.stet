@@ -2,7 +2,7 @@
 import ./game { Position }
 import ./narration
 import ./picture
-import ./pond { Pond, Side }
+import ./pond { Move, Pond, Side }
 
 pub fn print_all(lines: [Text]) {
   for line in lines { Console.print(line) }
@@ -30,4 +30,9 @@ pub fn show_trial(position: Position) {
   show_pond(position.pond, position.turn else :human)
   print_all(narration.describe_reach(position.pond, :human))
   print_all(narration.describe_reach(position.pond, :computer))
+}
+
+pub fn show_tried_move(before: Pond, move: Move, after: Position) {
+  Console.print(narration.describe_tried_move(before, move, after.pond))
+  show_trial(after)
 }

@@ -2,7 +2,7 @@ import cli
 import io
 import random
 import ./command { Command, Typed, begins_with_try }
-import ./display { print_all, show_choices, show_pond, show_trial }
+import ./display { print_all, show_choices, show_pond, show_trial, show_tried_move }
 import ./game { Game, Position, allows_all, has_move }
 import ./geometry { Square }
 import ./narration
@@ -142,15 +142,6 @@ fn ask_for_move(pond: Pond, edit input: io.Reader) -> Answer? {
   }
 }
 
-fn try_move(edit trial: Trial, move: Move, rng: random.Rng) {
-  proved require trial.position().allows(move)
-
-  before = trial.position().pond
-  trial.play(move, rng) catch _ { panic("the move has passed the reach test") }
-  Console.print(narration.describe_tried_move(before, move, trial.position().pond))
-  show_trial(trial.position())
-}
-
 fn try_typed_move(edit trial: Trial, named: Farmer?, to: Square) {
   // It's accepted on the same terms as in the real game. If not, the trial stays as it was.
   spec was = old trial.position()
@@ -164,36 +155,23 @@ fn try_typed_move(edit trial: Trial, named: Farmer?, to: Square) {
     trial == old trial
   }
 
+  claim Trial.play never failed
+
   side = trial.position().turn else return
-  move = typed_move(trial.position().pond, side, named, to) catch objection {
+  pond = trial.position().pond
+  move = typed_move(pond, side, named, to) catch objection {
     Console.print(narration.describe_objection(objection))
     return
   }
 
-  try_move(edit trial, move, trial.rng())
+  trial.play(move) catch _ { panic("the move has passed the reach test") }
+  show_tried_move(pond, move, trial.position())
 }
 
 fn try_hint(edit trial: Trial, level: Level) {
-  // A hint is the move that the computer's search chose, for the trial's pond.
-  claim before Trial.play(tried, move) {
-    last opponent.choose(tried.position().pond) returned some(chosen) and chosen == move
-  }
-
-  // It draws on the trial's random numbers, and uses up just those that a real move would.
-  claim before opponent.choose(_, _, _, drawn) { identical(drawn, old trial.rng()) }
-  claim if old trial.position().turn == :computer {
-    last opponent.choose(rng: left) returned _ and identical(trial.rng(), left)
-  } else {
-    identical(trial.rng(), old trial.rng())
-  }
-
-  side = trial.position().turn else return
-  var rng = trial.rng()
-  move = opponent.choose(trial.position().pond, side, level, edit rng)
-    else panic("a side only gets a turn if it has a move")
-
-  // As in the real game, the player's moves use up none of the computer's random numbers.
-  try_move(edit trial, move, if side == :computer { rng } else { trial.rng() })
+  pond = trial.position().pond
+  move = trial.play_hint(level) else return
+  show_tried_move(pond, move, trial.position())
 
   // In a small window, the picture has pushed the `Tried: ` line out of sight.
   Console.print(narration.describe_hint(move))
@@ -219,8 +197,8 @@ fn run_trial(
   }
 
   // A move is only tried if it was just typed, or a hint was just asked for.
-  claim never uses Trial.play except [try_typed_move, try_hint]
-  claim before try_hint(_, _) { is_latest(first, :hint) }
+  claim never uses Trial.add_step except [try_typed_move, Trial.play_hint]
+  claim before Trial.play_hint(_, _) { is_latest(first, :hint) }
   claim before try_typed_move(_, named, to) { is_latest(first, :move(named, to)) }
 
   // Moves are only kept by `keep`, which passes on all that the trial has to keep.
@@ -253,7 +231,7 @@ fn run_trial(
       :unknown => Console.print(narration.how_to_move)
     }
 
-    Console.print(narration.trial_prompt(trial.moves().size, trial.position().turn))
+    Console.print(narration.trial_prompt(trial.move_count(), trial.position().turn))
     line = try input.read_line()
     latest = command.parse(line.utf8_lossy()).command  // Within a trial, `try` adds nothing.
   }
@@ -293,8 +271,7 @@ fn real_reply(pond: Pond, level: Level, edit rng: random.Rng) -> Move {
   claim before opponent.choose(_, _, _, drawn) { identical(drawn, old rng) }
   claim last opponent.choose(rng: left) returned _ and identical(rng, left)
 
-  opponent.choose(pond, :computer, level, edit rng)
-    else panic("a side only gets a turn if it has a move")
+  opponent.choose_in_turn(pond, :computer, level, edit rng)
 }
 
 fn play(options: Options, pond: Pond) {

@@ -1,5 +1,6 @@
 // The computer player. It looks ahead by alpha-beta search, and values rice, room to move and pins.
 import random
+import ./game { has_move }
 import ./geometry { square_count }
 import ./pond { Farmer, Move, Pond, Side }
 
@@ -136,4 +137,11 @@ pub fn choose(pond: Pond, side: Side, level: Level, edit rng: random.Rng) -> Mov
   }
 
   chosen
+}
+
+// The choice for a side whose turn it is, and which therefore has a move.
+pub fn choose_in_turn(pond: Pond, side: Side, level: Level, edit rng: random.Rng) -> Move {
+  proved require has_move(pond, side)
+
+  choose(pond, side, level, edit rng) else panic("a side only gets a turn if it has a move")
 }

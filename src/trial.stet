@@ -1,6 +1,11 @@
 // A copy of the game in which the player moves both sides, and can take moves back.
+//
+// A trial carries a copy of the computer's random numbers, so that hints come true. As in the real
+// game, only the computer's own choices use them up, so each hint for it draws on just the numbers
+// that its real move would.
 import random
 import ./game { Position, allows_all }
+import ./opponent { Level }
 import ./pond { Move }
 
 // How a trial stands between moves. `rng` is the computer's random numbers.
@@ -35,8 +40,10 @@ pub fn Trial.rng(self) -> random.Rng { state_after(@first, @steps).rng }
 
 pub fn Trial.moves(self) -> List<Move> { @steps.map(step => step.move) }
 
+pub fn Trial.move_count(self) -> Int { @steps.size }
+
 // `rng` is the computer's random numbers, as this move leaves them.
-pub fn Trial.play(edit self, move: Move, rng: random.Rng) {
+fn Trial.add_step(edit self, move: Move, rng: random.Rng) {
   claim succeeds == (old self).position().allows(move)
   claim if fails { self == old self }
   claim if succeeds {
@@ -45,6 +52,47 @@ pub fn Trial.play(edit self, move: Move, rng: random.Rng) {
   }
 
   @steps.push(Step { move, after: State { position: @position().after(move), rng } })
+}
+
+// Tries a move that the player chose, for either side. It uses up no random numbers.
+pub fn Trial.play(edit self, move: Move) {
+  claim succeeds == (old self).position().allows(move)
+  claim if fails { self == old self }
+  claim if succeeds {
+    @position() == (old self).position().after(move) and @moves() == (old self).moves() + [move]
+  }
+
+  claim identical(@rng(), (old self).rng())
+
+  @add_step(move, @rng())
+}
+
+// Tries the computer's choice for the side that's due, and returns it. Returns none if nobody can
+// move.
+pub fn Trial.play_hint(edit self, level: Level) -> Move? {
+  // A hint is the move that the computer's search chose, for the trial's pond.
+  claim before Trial.add_step(tried, move, _) {
+    last opponent.choose(tried.position().pond) returned some(chosen) and chosen == move
+  }
+
+  claim Trial.add_step never failed
+
+  // It draws on the trial's random numbers, and uses up just those that a real move would.
+  claim before opponent.choose(_, _, _, drawn) { identical(drawn, (old self).rng()) }
+  claim if (old self).position().turn == :computer {
+    last opponent.choose(rng: left) returned _ and identical(@rng(), left)
+  } else {
+    identical(@rng(), (old self).rng())
+  }
+
+  side = try @position().turn
+  var rng = @rng()
+  move = opponent.choose_in_turn(@position().pond, side, level, edit rng)
+  @add_step(move, if side == :computer { rng } else { @rng() }) catch _ {
+    panic("the search only chooses legal moves")
+  }
+
+  move
 }
 
 // Returns false if there's no move to take back.

@@ -6,7 +6,7 @@ const any_rng = random.new(0)
 
 fn tried(moves: Str) -> Trial {
   var trial = Trial.new(Game.new(:human, Pond.new()).position, any_rng)
-  for word in moves.words() { trial.play(move(word), any_rng) }
+  for word in moves.words() { trial.play(move(word)) }
   trial
 }
 
@@ -20,15 +20,15 @@ fn Trial.history(self) -> (List<Position>, List<u64>, List<Move>) {
 
 test "the sides take turns" {
   var trial = tried("2e3")
-  expect trial.play(move("2e4"), any_rng) fails OutOfTurn {}
-  trial.play(move("Xc4"), any_rng)
+  expect trial.play(move("2e4")) fails OutOfTurn {}
+  trial.play(move("Xc4"))
   expect trial.position().turn == :human
 }
 
 test "taking back the first move brings back its limit" {
   var trial = tried("2e3")
   expect trial.take_back()
-  expect trial.play(move("2e4"), any_rng) fails :too_far(2)
+  expect trial.play(move("2e4")) fails :too_far(2)
   expect not trial.take_back()
   expect trial.history() == tried("").history()
 }
@@ -36,6 +36,14 @@ test "taking back the first move brings back its limit" {
 test "the moves to keep are the player's, up to the computer's first" {
   expect tried("").moves_to_keep().is_empty()
   expect tried(each("2e3", "2e3 Yg3", "2e3 Yg3 3k3")).moves_to_keep() == [move("2e3")]
+}
+
+test "only a hint for the computer uses up random numbers" {
+  var trial = tried("2e3 Xc4")
+  expect trial.play_hint(:easy)?.farmer.side == :human
+  expect next_number(trial.rng()) == next_number(any_rng)
+  expect trial.play_hint(:easy)?.farmer.side == :computer
+  expect next_number(trial.rng()) != next_number(any_rng)
 }
 
 test "a trial goes as a real game does to its end, and can be taken back all the way" (
@@ -51,7 +59,7 @@ test "a trial goes as a real game does to its end, and can be taken back all the
     next = moves[Int(choice) % moves.size]
     earlier.push(trial)
     game.play(next)
-    trial.play(next, random.new(choice))
+    trial.add_step(next, random.new(choice))
     expect trial.position() == game.position
     expect next_number(trial.rng()) == next_number(random.new(choice))
   }
