@@ -274,6 +274,14 @@ fn real_reply(pond: Pond, level: Level, edit rng: random.Rng) -> Move {
   opponent.choose_in_turn(pond, :computer, level, edit rng)
 }
 
+// If `due` has just been passed over, says so, but only once for each run of its rival's moves.
+// `passed_over` is the side, if any, that was passed over the time before.
+fn announce_pass(position: Position, due: Side, edit passed_over: Side?) {
+  is_passed_over = position.turn == due.rival()
+  if is_passed_over and passed_over != due { Console.print(narration.describe_pass(due)) }
+  passed_over = if is_passed_over { due } else { none }
+}
+
 fn play(options: Options, pond: Pond) {
   claim Game.new called
 
@@ -293,12 +301,8 @@ fn play(options: Options, pond: Pond) {
   opener: Side = if options.second { :computer } else { :human }
   var game = Game.new(opener, pond)
   var rng = random.new(options.seed else Random.below(Int.max_value()))
-  var input = io.stdin(), last_side: Side? = none
-  if game.position.turn == opener.rival() {
-    Console.print(narration.describe_pass(opener))
-    last_side = opener.rival()  // Its run of moves has now been announced.
-  }
-
+  var input = io.stdin(), passed_over: Side? = none
+  announce_pass(game.position, opener, edit passed_over)
   while game.position.turn is some(side) {
     moves: List<Move> = match side {
       :human => take_turn(game.position, options.level, rng, edit input) else {
@@ -314,11 +318,7 @@ fn play(options: Options, pond: Pond) {
       before = copy game.position.pond
       game.play(move) catch _ { panic("both players' moves have passed the reach test") }
       print_all(narration.describe_move(before, move, game.position.pond))
-      if game.position.turn == side and last_side != side {
-        Console.print(narration.describe_pass(side.rival()))
-      }
-
-      last_side = side
+      announce_pass(game.position, side.rival(), edit passed_over)
     }
   }
 
