@@ -1,16 +1,15 @@
 import cli
 import io
 import random
-import ./command { Command, Typed, begins_with_try }
-import ./display { print_all, show_choices, show_pond }
+import ./display { print_all, show_pond }
 import ./game { Game, Position, allows_all, has_move }
 import ./narration
 import ./opponent { Level }
+import ./player_turn { take_turn }
 import ./pond { Move, Pond, Side, is_outcome }
 import ./start { first_pond }
 import ./trial { Trial }
 import ./trial_dialogue { run_trial }
-import ./typed_moves { is_playable, typed_move }
 
 // Rods Beneath the Pond: a rice-planting contest for water puppets.
 data Options {
@@ -47,8 +46,8 @@ claim before opponent.choose(_, _, level, _) {
 // The player's farmers only make the moves that the player asks for, or keeps from a trial.
 claim before Game.play(_, move) {
   if move.farmer.side == :human {
-    (last ask_for_move returned some(:real_move(asked)) and asked == move)
-      or (last ask_for_move returned some(:begin_trial(_))
+    (last player_turn.ask_for_move returned some(:real_move(asked)) and asked == move)
+      or (last player_turn.ask_for_move returned some(:begin_trial(_))
         and last run_trial returned some(kept)
         and kept.has(move))
   }
@@ -81,96 +80,6 @@ claim before narration.describe_result(pond) {
   not has_move(pond, :human) and not has_move(pond, :computer)
 }
 
-// What the player asks for at the real prompt.
-type Answer = real_move(Move) | begin_trial(first: Command)
-
-// Asks until it gets a legal move or a trial. Returns none if the player quits or the input ends.
-fn ask_for_move(pond: Pond, edit input: io.Reader) -> Answer? {
-  claim if succeeds and result is some(:real_move(move)) {
-    move.farmer.side == :human and pond.can_reach(move)
-  }
-
-  // The move is the one that was typed last.
-  claim if succeeds and result is some(:real_move(move)) {
-    last command.parse returned Typed { command: :move(named, to), has_try: false }
-      and move.to == to
-      and (named is none or named == move.farmer)
-  }
-
-  // A trial only begins with the command that was typed last, and only after `try` or for a hint.
-  claim if succeeds and result is some(:begin_trial(first)) {
-    last command.parse returned typed
-      and typed.command == first
-      and (typed.has_try or first is :hint)
-  }
-
-  // It never asks again after a good move.
-  claim before io.Reader.read_line(_, _) {
-    not (last command.parse returned Typed { command: :move(named, to), .. }
-      and is_playable(pond, :human, named, to))
-  }
-
-  // The player only leaves by quitting, or by ending the input.
-  claim if succeeds and result is none {
-    last command.parse returned Typed { command: :quit, has_try: false }
-      or last io.Reader.read_line returned none
-  }
-
-  show_choices(pond)
-  loop {
-    Console.print(narration.real_prompt)
-    line = try input.read_line()
-    typed = command.parse(line.utf8_lossy())
-    if typed.has_try { return :begin_trial(typed.command) }
-
-    match typed.command {
-      :move(named, to) => {
-        move = typed_move(pond, :human, named, to) catch objection {
-          Console.print(narration.describe_objection(objection))
-          continue
-        }
-
-        return :real_move(move)
-      }
-      :hint => return :begin_trial(:hint)
-      :back | :keep | :drop => Console.print(narration.no_trial)
-      :look => show_choices(pond)
-      :help => Console.print(narration.help)
-      :quit => return none
-      :unknown => Console.print(narration.how_to_move)
-    }
-  }
-}
-
-spec fn has_typed_try() -> Bool {
-  any command.parse(line) returned _ { begins_with_try(line) }
-}
-
-// The moves that the player really makes. There are none if a trial ends with nothing kept, and
-// several if it's kept while the computer is being passed over. Returns none if the player leaves.
-fn take_turn(
-  position: Position,
-  level: Level,
-  rng: random.Rng,
-  edit input: io.Reader,
-) -> List<Move>? {
-  // After any line that begins with `try`, only `keep` or `drop` leads back to the real game.
-  claim if succeeds and result is not none {
-    not has_typed_try()
-      or last command.parse returned Typed { command: :keep | :drop, has_try: false }
-  }
-
-  // Until then, only the end of the input leaves it.
-  claim if succeeds and result is none {
-    not has_typed_try() or last io.Reader.read_line returned none
-  }
-
-  match try ask_for_move(position.pond, edit input) {
-    :real_move(move) => [move]
-    :begin_trial(first) => run_trial(position, first, level, rng, edit input)
-  }
-}
-
 fn real_reply(pond: Pond, level: Level, edit rng: random.Rng) -> Move {
   // Only the search draws on the random numbers, as in a hint.
   claim before opponent.choose(_, _, _, drawn) { identical(drawn, old rng) }
@@ -193,7 +102,7 @@ fn play(options: Options, pond: Pond) {
   // It's played through to its result, unless the player leaves.
   claim if succeeds {
     narration.describe_result called
-      or last ask_for_move returned none
+      or last player_turn.ask_for_move returned none
       or last run_trial returned none
   }
 
