@@ -3,6 +3,7 @@ import server/scenarios { becomes_true, run_command, start_command }
 import ./geometry { all_squares }
 import ./helpers { played }
 import ./narration { help, how_to_move }
+import ./pond { Pond }
 
 fn with_tool(scene: fn()) { scenarios.run(main, autostart: false, scene) }
 
