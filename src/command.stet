@@ -56,6 +56,7 @@ fn command_named(text: Str) -> Command {
 // Case and spaces don't matter.
 pub fn parse(line: Str) -> Typed {
   claim result.has_try == begins_with_try(line)
+  claim if result.has_try { result.command is :look | :move(_, _) | :unknown }
 
   text = without_spaces(line).lower_ascii()
   rest = text.strip_prefix("try") else return Typed { command: command_named(text) }

@@ -2,14 +2,17 @@
 import io
 import random
 import ./display { print_all, show_pond }
-import ./game { Game, Position, allows_all }
+import ./game { Game, Position, allows_all, has_move }
 import ./narration
 import ./opponent { Level }
 import ./player_turn { take_turn }
 import ./pond { Move, Pond, Side, is_outcome }
 import ./trial_dialogue
 
+// The claims in main.stet tell the computer's real moves from hints by this call.
 fn real_reply(pond: Pond, level: Level, edit rng: random.Rng) -> Move {
+  proved require has_move(pond, :computer)
+
   // Only the search draws on the random numbers, as in a hint.
   claim before opponent.choose(_, _, _, drawn) { identical(drawn, old rng) }
   claim last opponent.choose(rng: left) returned _ and identical(rng, left)

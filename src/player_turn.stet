@@ -85,8 +85,7 @@ pub fn take_turn(
 ) -> List<Move>? {
   // After any line that begins with `try`, only `keep` or `drop` leads back to the real game.
   claim if succeeds and result is not none {
-    not has_typed_try()
-      or last command.parse returned Typed { command: :keep | :drop, has_try: false }
+    not has_typed_try() or last command.parse returned Typed { command: :keep | :drop, .. }
   }
 
   // Until then, only the end of the input leaves it.
