@@ -76,15 +76,6 @@ pub spec fn allows_all(position: Position, moves: [Move]) -> Bool {
   allows_all(next, moves[1..])
 }
 
-// Without --start, there's always a game, and the side that should open does.
-pub proof fn usual_start_is_open() {
-  claim has_move(Pond.new(), :human) and has_move(Pond.new(), :computer)
-
-  // Each side has a move, which is to step straight out.
-  prove Pond.new().can_reach(Move { farmer: :one, to: Square { column: 0, row: 2 } })
-  prove Pond.new().can_reach(Move { farmer: :x, to: Square { column: 2, row: 2 } })
-}
-
 pub fn Game.new(first: Side, pond: Pond) -> Game {
   claim result.position.pond == pond
   claim (result.position.turn == first) == has_move(pond, first)

@@ -1,17 +1,18 @@
 import ./geometry { square_count }
 import ./helpers { move, placed }
+import ./start { starting_pond }
 
 test "the sides take turns" {
-  var game = Game.new(:human, Pond.new())
+  var game = Game.new(:human, starting_pond())
   expect game.play(move("Xc2")) fails OutOfTurn {}
   game.play(move("2e3"))
   expect game.position.turn == :computer
   expect game.play(move("2e4")) fails OutOfTurn {}
-  expect Game.new(:computer, Pond.new()).position.turn == :computer
+  expect Game.new(:computer, starting_pond()).position.turn == :computer
 }
 
 test "an opener with no move is passed over, and its rival gets the short move" {
-  var game = Game.new(:computer, Pond.new(placed("1f1 Xg1 2k2 Yi1 3j1")))
+  var game = Game.new(:computer, starting_pond(placed("1f1 Xg1 2k2 Yi1 3j1")))
   expect game.position.turn == :human
   expect game.play(move("1f4")) fails :too_far(2)
 }
@@ -20,7 +21,7 @@ test "any game ends, and a side only moves twice if its rival is stuck" (
   first: Side,
   choices: [u8; 60],
 ) {
-  var game = Game.new(first, Pond.new())
+  var game = Game.new(first, starting_pond())
   for choice in choices {
     side = game.position.turn else break
     moves = game.position.pond.moves(side)

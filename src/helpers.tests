@@ -1,5 +1,6 @@
 import ./geometry { Square, square_named }
-import ./pond { Farmer, Move, Pond, Start }
+import ./pond { Farmer, Move, Pond }
+import ./start { Start, starting_pond }
 
 pub fn at(name: Str) -> Square { square_named(name) else panic("there's no square {name}") }
 
@@ -17,14 +18,14 @@ pub fn placed(items: Str) -> Start {
 
 // The pond after these moves, which needn't alternate between the sides.
 pub fn played(moves: Str) -> Pond {
-  var pond = Pond.new()
+  var pond = starting_pond()
   for word in moves.words() { pond.play(move(word)) }
   pond
 }
 
 // The pond after some legal moves, each picked by one of the choices.
 pub fn wander(choices: [u8]) -> Pond {
-  var pond = Pond.new()
+  var pond = starting_pond()
   for choice in choices {
     moves = pond.moves(:human) + pond.moves(:computer)
     if moves.is_empty() { break }

@@ -8,7 +8,7 @@ import ./narration
 import ./opponent { Level }
 import ./player_turn
 import ./pond { Side }
-import ./start { first_pond }
+import ./start { requested_pond }
 import ./trial { Trial }
 import ./trial_dialogue
 
@@ -30,7 +30,7 @@ claim before Game.new(_, _) { Game.new never called }
 // It begins with the pond that the command line asks for.
 claim before Game.new(_, pond) {
   any cli.read<Options>(_, _, _, _, _) returned options {
-    last first_pond(options.start) returned asked and pond == asked
+    last requested_pond(options.start) returned asked and pond == asked
   }
 }
 
@@ -89,7 +89,7 @@ fn main() -> u8 {
     return cli.report(e)
   }
 
-  pond = first_pond(options.start) catch e { return refuse(narration.describe_bad_start(e)) }
+  pond = requested_pond(options.start) catch e { return refuse(narration.describe_bad_start(e)) }
   opener: Side = if options.second { :computer } else { :human }
   seed = options.seed else Random.below(Int.max_value())
 

@@ -3,7 +3,7 @@ import server/scenarios { becomes_true, run_command, start_command }
 import ./geometry { all_squares }
 import ./helpers { played }
 import ./narration { help, how_to_move }
-import ./pond { Pond }
+import ./start { starting_pond }
 
 fn with_tool(scene: fn()) { scenarios.run(main, autostart: false, scene) }
 
@@ -233,10 +233,10 @@ test "only keep makes a tried move, and only one that still stands" with scenari
 
 test "a hint for the player is the computer's choice in their place, each time" with scenarios {
   seed = each(0..5)
-  var rng = random.new(seed), pond = Pond.new()
+  var rng = random.new(seed), pond = starting_pond()
   choice = opponent.choose(pond, :human, :easy, edit rng) else panic("there's a move")
   pond.play(choice)
-  told = narration.describe_move(Pond.new(), choice, pond)[0]
+  told = narration.describe_move(starting_pond(), choice, pond)[0]
   with_tool(() => {
     output = run_command("--level easy --seed {seed}", input: "hint\nback\nhint\nkeep\n").stdout
     expect moves_told(output)[..3] == ["Tried: {told}", "Tried: {told}", told]

@@ -1,4 +1,5 @@
 import ./helpers { move, played }
+import ./start { starting_pond }
 
 fn narrate(earlier: Str, last: Str) -> List<Text> {
   describe_move(played(earlier), move(last), played("{earlier} {last}"))
@@ -37,7 +38,7 @@ test "one move can change the standing of farmers on both sides" {
 test "in a whole game, each change of standing is told once, and nothing else is" (
   choices: [u8; 60],
 ) {
-  var pond = Pond.new()
+  var pond = starting_pond()
   for choice in choices {
     moves = pond.moves(:human) + pond.moves(:computer)
     if moves.is_empty() { break }
@@ -57,7 +58,7 @@ test "in a whole game, each change of standing is told once, and nothing else is
 }
 
 test "the reach of each of the human's farmers" {
-  expect describe_reach(Pond.new(), :human) == [
+  expect describe_reach(starting_pond(), :human) == [
     "(1) at a1 can reach a2 a3 b1 b2 c3",
     "(2) at e1 can reach c3 d1 d2 e2 e3 f1 f2 g3",
     "(3) at i1 can reach g3 h1 h2 i2 i3 j1 j2 k3",
@@ -67,7 +68,7 @@ test "the reach of each of the human's farmers" {
 }
 
 test "the computer's reach is listed as if it moved next, even under the first move's limit" {
-  expect describe_reach(Pond.new(), :computer) == [
+  expect describe_reach(starting_pond(), :computer) == [
     "[X] at c1 can reach a3 b1 b2 c2 c3 d1 d2 e3",
     "[Y] at g1 can reach e3 f1 f2 g2 g3 h1 h2 i3",
     "[Z] at k1 can reach i3 j1 j2 k2 k3",
@@ -85,4 +86,4 @@ test "a pin names each rod that bars a move, on either side, in the screen's ord
 
 expect describe_result(played("2e3")).ends_with("You win, 5 to 3!")
 expect describe_result(played("Xc2")).ends_with("The computer wins, 4 to 3.")
-expect describe_result(Pond.new()).ends_with("It's a draw, at 3 each.")
+expect describe_result(starting_pond()).ends_with("It's a draw, at 3 each.")

@@ -1,5 +1,6 @@
 import ./game { Game }
 import ./helpers { move, played, wander }
+import ./start { starting_pond }
 
 // Minimax with nothing skipped.
 fn plain_search(pond: Pond, side: Side, depth: Int) -> Int {
@@ -41,7 +42,7 @@ test "easy looks one move ahead" (length: Length, seed: u8, side: Side) {
 test "hard looks six moves ahead" {
   set_time_limit(120s)
   seed = each(0..40)
-  var rng = random.new(seed), pond = Pond.new()
+  var rng = random.new(seed), pond = starting_pond()
   loop {
     moves = pond.moves(:human) + pond.moves(:computer)
     if moves.size <= 10 { break }
@@ -68,7 +69,7 @@ test "it passes up more rice to pin a rival" (seed: u8) {
 // The final lead of `level` over `rival`. They swap sides from one seed to the next.
 fn duel(level: Level, rival: Level, seed: Int) -> Int {
   side: Side = if seed % 2 == 0 { :human } else { :computer }
-  var game = Game.new(:human, Pond.new()), rng = random.new(seed)
+  var game = Game.new(:human, starting_pond()), rng = random.new(seed)
   while game.position.turn is some(due) {
     next = choose(game.position.pond, due, if due == side { level } else { rival }, edit rng)
       else panic("no move")

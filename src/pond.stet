@@ -32,11 +32,7 @@ pub type Refusal = already_planted | not_straight | too_far(Int) | blocked_by(Fa
 
 pub type Pond { tips: [Square; 6], rice: [Side?; square_count], is_opening: Bool }
   // No two rods cross or touch at rest.
-  claim every a: Farmer {
-    every b: Farmer {
-      if a != b { are_apart(rod_of(@tips, a), rod_of(@tips, b)) }
-    }
-  }
+  claim are_all_apart(farmer => rod_of(@tips, farmer))
 
   // The short opening move only applies while there's no rice but what the farmers stand on.
   // Otherwise a farmer could be stranded by that limit, and come back when it's lifted.
@@ -46,91 +42,19 @@ pub type Pond { tips: [Square; 6], rice: [Side?; square_count], is_opening: Bool
     }
   }
 
-fn rod_of(tips: [Square; 6], farmer: Farmer) -> Rod {
+pub spec fn are_all_apart(rod: fn(Farmer) -> Rod) -> Bool {
+  every a: Farmer {
+    every b: Farmer {
+      if a != b { are_apart(rod(a), rod(b)) }
+    }
+  }
+}
+
+pub fn rod_of(tips: [Square; 6], farmer: Farmer) -> Rod {
   Rod { pivot: farmer.pivot, tip: tips[Int(farmer)] }
 }
 
 fn index_of(square: Square) -> Int { (square.row - 1) * column_count + square.column }
-
-// The squares that the player chose for some of the farmers to start on.
-pub type Start = Map<Farmer, Square>
-
-// Why a start can't be used. The farmers are in the screen's order.
-pub type Clash = same_square(Farmer, Farmer, Square) | rods_touch(Farmer, Farmer)
-
-// A farmer that wasn't given a square starts in front of its pivot.
-pub spec fn starting_rod(start: Start, farmer: Farmer) -> Rod {
-  Rod { pivot: farmer.pivot, tip: start.get(farmer) else Square { column: farmer.pivot, row: 1 } }
-}
-
-fn check_apart(tips: [Square; 6]) {
-  claim succeeds == every a: Farmer {
-    every b: Farmer {
-      if a != b { are_apart(rod_of(tips, a), rod_of(tips, b)) }
-    }
-  }
-
-  claim every a: Farmer {
-    every b: Farmer {
-      if succeeds and a != b { tips[Int(a)] != tips[Int(b)] }
-    }
-  }
-
-  for a in Farmer.all {
-    for b in Farmer.all {
-      (rod, other) = (rod_of(tips, a), rod_of(tips, b))
-      if a == b or rod.is_apart_from(other) { continue }
-      if rod.tip == other.tip { fail Clash.same_square(a, b, rod.tip) }
-      fail Clash.rods_touch(a, b)
-    }
-  }
-}
-
-// Each farmer starts on a square that it has planted.
-pub fn Pond.new(start: Start = Map()) -> Pond {
-  // A start is refused exactly when two of its rods would cross or touch.
-  claim succeeds == every a: Farmer {
-    every b: Farmer {
-      if a != b { are_apart(starting_rod(start, a), starting_rod(start, b)) }
-    }
-  }
-
-  claim every farmer: Farmer {
-    if succeeds {
-      result.rod(farmer) == starting_rod(start, farmer)
-        and result.planter(result.rod(farmer).tip) == farmer.side
-    }
-  }
-
-  claim every square: Square {
-    if succeeds {
-      result.planter(square) is none or any farmer: Farmer { result.rod(farmer).tip == square }
-    }
-  }
-
-  claim if succeeds { result.is_opening }
-
-  var tips = [Square { column: 0, row: 1 }; 6]
-  for at, farmer in Farmer.all {
-    invariant every done: Farmer {
-      if Int(done) < at { rod_of(tips, done) == starting_rod(start, done) }
-    }
-
-    tips[Int(farmer)] = start.get(farmer) else Square { column: farmer.pivot, row: 1 }
-  }
-
-  check_apart(tips)
-  var rice: [Side?; square_count] = [none; square_count]
-  for at, farmer in Farmer.all {
-    invariant every done: Farmer {
-      if Int(done) < at { rice[index_of(tips[Int(done)])] == done.side }
-    }
-
-    rice[index_of(tips[Int(farmer)])] = farmer.side
-  }
-
-  Pond { tips, rice, is_opening: true }
-}
 
 pub fn Pond.rod(self, farmer: Farmer) -> Rod { rod_of(@tips, farmer) }
 
@@ -393,4 +317,36 @@ pub proof fn stranded_for_good(before: Pond, move: Move, after: Pond) {
     if before.is_opening { nobody_starts_stranded(before, farmer) }
     prove not before.is_opening
   }
+}
+
+pub spec fn share_no_square(tips: [Square; 6]) -> Bool {
+  every a: Farmer {
+    every b: Farmer { a == b or tips[Int(a)] != tips[Int(b)] }
+  }
+}
+
+// No move has been made. Each farmer has planted its own square, and there's no other rice.
+pub spec fn is_unplayed(pond: Pond) -> Bool {
+  pond.is_opening
+    and (every farmer: Farmer { pond.planter(pond.rod(farmer).tip) == farmer.side })
+    and every square: Square {
+      pond.planter(square) is none or any farmer: Farmer { pond.rod(farmer).tip == square }
+    }
+}
+
+// start.stet works out the squares, and checks them.
+pub fn Pond.new(tips: [Square; 6]) -> Pond {
+  proved require are_all_apart(farmer => rod_of(tips, farmer)), share_no_square(tips)
+  claim result.tips == tips and is_unplayed(result)
+
+  var rice: [Side?; square_count] = [none; square_count]
+  for at, farmer in Farmer.all {
+    invariant every done: Farmer {
+      if Int(done) < at { rice[index_of(tips[Int(done)])] == done.side }
+    }
+
+    rice[index_of(tips[Int(farmer)])] = farmer.side
+  }
+
+  Pond { tips, rice, is_opening: true }
 }

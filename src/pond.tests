@@ -1,29 +1,5 @@
-import ./helpers { at, move, placed, played, wander }
-
-test "the pond starts level" {
-  pond = Pond.new()
-  expect pond.score(:human) == 3 and pond.score(:computer) == 3
-  expect pond.rod(:y) == Rod { pivot: 6, tip: at("g1") }
-  expect pond.planter(at("g1")) == :computer
-  expect pond.moves(:human).size == pond.moves(:computer).size
-}
-
-test "a farmer that's put on a square has planted just that square" {
-  pond = Pond.new(placed("2h6 Xe1"))
-  expect pond.rod(:two) == Rod { pivot: 4, tip: at("h6") }
-  expect pond.planter(at("h6")) == :human and pond.planter(at("e1")) == :computer
-  expect pond.planter(at("c1")) is none
-  expect pond.score(:human) == 3 and pond.score(:computer) == 3
-  expect pond.refusal(move("2h3")) == :too_far(2)
-}
-
-test "a start is refused if rods cross or touch, even those of farmers that it doesn't name" {
-  expect Pond.new(placed("2e3 Xe3")) fails :same_square(:x, :two, _)
-  expect Pond.new(placed("3k1")) fails :same_square(:three, :z, _)
-  expect Pond.new(placed("Xe2 2c2")) fails :rods_touch(:x, :two)
-  expect Pond.new(placed("1e2")) fails :rods_touch(:one, :x)
-  expect Pond.new(placed("1k1")) fails :rods_touch(:one, :x)
-}
+import ./helpers { at, move, played, wander }
+import ./start { starting_pond }
 
 test "a move plants each bare square on its way, and leaves other rice alone" {
   pond = played("Xc3 Xe3 Xb6 2e2 2e5")
@@ -33,7 +9,7 @@ test "a move plants each bare square on its way, and leaves other rice alone" {
 }
 
 test "each kind of refusal" {
-  expect Pond.new().refusal(move("2e4")) == :too_far(2)
+  expect starting_pond().refusal(move("2e4")) == :too_far(2)
   pond = played("Xc3 Xf6")
   expect pond.refusal(move("3i4")) is none
   expect pond.refusal(move("3i5")) == :too_far(3)

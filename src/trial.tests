@@ -1,11 +1,12 @@
 import ./game { Game, OutOfTurn }
 import ./helpers { move }
-import ./pond { Pond, Side }
+import ./pond { Side }
+import ./start { starting_pond }
 
 const any_rng = random.new(0)
 
 fn tried(moves: Str) -> Trial {
-  var trial = Trial.new(Game.new(:human, Pond.new()).position, any_rng)
+  var trial = Trial.new(Game.new(:human, starting_pond()).position, any_rng)
   for word in moves.words() { trial.play(move(word)) }
   trial
 }
@@ -50,7 +51,7 @@ test "a trial goes as a real game does to its end, and can be taken back all the
   first: Side,
   choices: [u8; 60],
 ) {
-  var game = Game.new(first, Pond.new())
+  var game = Game.new(first, starting_pond())
   var trial = Trial.new(game.position, any_rng)
   var earlier = List<Trial>()
   for choice in choices {
