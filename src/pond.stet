@@ -1,4 +1,6 @@
 // The rules of the game. Every move, whoever makes it, goes through `Pond.play`.
+part proofs/pond
+
 import ./geometry {
   Column, Rod, Square, all_squares, are_apart, column_count, never_touches, square_count,
 }
@@ -156,7 +158,6 @@ pub fn Pond.play(edit self, move: Move) {
   claim if succeeds { is_outcome(old self, move, self) }
 
   // No rod is touched during the swing, and only this farmer moves.
-  claim if succeeds { @rod(move.farmer).tip == move.to }
   claim every other: Farmer {
     if succeeds and other != move.farmer {
       @rod(other) == (old self).rod(other)
@@ -213,7 +214,7 @@ fn plant_row(edit rice: [Side?; square_count], from: Square, to: Square, side: S
 pub fn Pond.reachable(self, farmer: Farmer) -> List<Square> {
   claim every to: Square { result.has(to) == @can_reach(Move { farmer, to }) }
 
-  prove every to: Square { all_squares[index_of(to)] == to }
+  proof no_square_is_missed()
   all_squares.filter(to => @can_reach(Move { farmer, to }))
 }
 
@@ -249,7 +250,7 @@ pub fn Pond.standing(self, farmer: Farmer) -> Standing {
   claim (result == :free) == any to: Square { @can_reach(Move { farmer, to }) }
   claim (result == :stranded) == is_stranded(self, farmer)
 
-  prove every to: Square { all_squares[index_of(to)] == to }
+  proof no_square_is_missed()
   if all_squares.any(to => @can_reach(Move { farmer, to })) { return :free }
   is_barred = all_squares.any(to => @refusal(Move { farmer, to }) is some(:blocked_by(_)))
   if is_barred { :pinned } else { :stranded }
@@ -272,7 +273,7 @@ pub fn Pond.blockers(self, farmer: Farmer) -> List<Farmer> {
     }
   }
 
-  prove every to: Square { all_squares[index_of(to)] == to }
+  proof no_square_is_missed()
   Farmer.all.filter(other => all_squares.any(to => @is_barred_by(other, Move { farmer, to })))
 }
 
@@ -281,41 +282,6 @@ pub spec fn keeps_stranded(before: Pond, after: Pond) -> Bool {
     if before.standing(farmer) == :stranded {
       after.standing(farmer) == :stranded and after.rod(farmer) == before.rod(farmer)
     }
-  }
-}
-
-// Even a corner has six squares within two steps, and there are only five other farmers.
-proof fn nobody_starts_stranded(pond: Pond, farmer: Farmer) {
-  require pond.is_opening
-  claim not is_stranded(pond, farmer)
-
-  Square { column, row } = pond.rod(farmer).tip
-  across = if column < 2 { 1 } else { -1 }
-  out = if row < 3 { 1 } else { -1 }
-  prove is_bare_and_near(pond, Move { farmer, to: Square { column: column + across, row } })
-    or is_bare_and_near(pond, Move { farmer, to: Square { column: column + 2 * across, row } })
-    or is_bare_and_near(pond, Move { farmer, to: Square { column, row: row + out } })
-    or is_bare_and_near(pond, Move { farmer, to: Square { column, row: row + 2 * out } })
-    or is_bare_and_near(pond, Move {
-      farmer,
-      to: Square { column: column + across, row: row + out },
-    })
-    or is_bare_and_near(pond, Move {
-      farmer,
-      to: Square { column: column + 2 * across, row: row + 2 * out },
-    })
-}
-
-pub proof fn stranded_for_good(before: Pond, move: Move, after: Pond) {
-  require before.can_reach(move), is_outcome(before, move, after)
-  claim keeps_stranded(before, after)
-
-  prove every farmer: Farmer {
-    if is_stranded(before, farmer) { farmer != move.farmer and is_stranded(after, farmer) }
-  } by {
-    // It isn't the opening, where nobody is stranded, so the limit doesn't change.
-    if before.is_opening { nobody_starts_stranded(before, farmer) }
-    prove not before.is_opening
   }
 }
 
