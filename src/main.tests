@@ -3,24 +3,34 @@ import server/scenarios { becomes_true, run_command, start_command }
 import ./geometry { all_squares }
 import ./helpers { played }
 import ./narration { help, how_to_move }
+import ./pond { Pond }
 import ./start { starting_pond }
 
 fn with_tool(scene: fn()) { scenarios.run(main, autostart: false, scene) }
 
-// What the program prints for this input, when it exits cleanly.
-fn transcript(arguments: Str, input: [u8]) -> Text {
-  run = run_command("--seed 1 --level easy {arguments}", input: input)
+// What the program prints, in a run that has to exit cleanly.
+fn transcript(arguments: Str, input: [u8] = []) -> Text {
+  run = run_command(arguments, input: input)
   expect run.exit_code == 0 and run.stderr == ""
   run.stdout
 }
 
+// What the program says against a command line that it has to refuse.
+fn refusal_of(arguments: Str) -> Text {
+  run = run_command(arguments)
+  expect run.exit_code == 2 and run.stdout == ""
+  run.stderr
+}
+
+// What follows each real prompt, in an easy game.
 fn replies(input: [u8]) -> List<Text> {
-  transcript("", input)
+  transcript(easy_game, input)
     .split_text("Your move?\n")
     .map(part => copy part)[1..]
     .map(part => copy part)
 }
 
+const easy_game = "--seed 1 --level easy"
 const farewell = "You leave the rehearsal, with the game unfinished.\n"
 
 test "a move is answered by the computer's" with scenarios {
@@ -28,7 +38,7 @@ test "a move is answered by the computer's" with scenarios {
     expect replies("2 e3\n")[0]
       .starts_with("Your 2 glides from e1 to e3, and plants 2 squares.\nThe computer's ")
     expect replies("e3\n") == replies("2 e3\n")
-    expect transcript("--second", "").contains("quit.\nThe computer's ")
+    expect transcript("{easy_game} --second").contains("quit.\nThe computer's ")
   })
 }
 
@@ -56,20 +66,20 @@ fn moves_told(output: Str) -> List<Text> {
   output.lines().filter(line => line.contains(" glides ")).map(line => copy line)
 }
 
-// How the computer's reply to the opening is told, worked out without main.
-fn reply_to(opening: Str, level: Level, seed: Int) -> Text {
-  var pond = played(opening), rng = random.new(seed)
-  reply = opponent.choose(pond, :computer, level, edit rng) else panic("it has a move")
-  pond.play(reply)
-  narration.describe_move(played(opening), reply, pond)[0]
+// How the computer's choice for `side` is told, worked out without main.
+fn choice_told(pond: Pond, side: Side, level: Level, seed: Int) -> Text {
+  var after = copy pond, rng = random.new(seed)
+  choice = opponent.choose(pond, side, level, edit rng) else panic("the side has a move")
+  after.play(choice)
+  narration.describe_move(pond, choice, after)[0]
 }
 
 test "each level is played and hinted when it's asked for, and normal is the default"
     with scenarios {
   set_time_limit(120s)
   seed = 1
-  [easy, normal, hard] =
-    Level.all.map(level => reply_to("1c3", level, seed)) else panic("three levels")
+  [easy, normal, hard] = Level.all.map(level => choice_told(played("1c3"), :computer, level, seed))
+    else panic("three levels")
 
   // Each level has its own reply to this opening, so one can't pass for another.
   expect easy != normal and normal != hard and hard != easy
@@ -80,8 +90,8 @@ test "each level is played and hinted when it's asked for, and normal is the def
       ("--level hard", hard),
       ("", normal),
     ] {
-      expect moves_told(run_command("--seed {seed} {option}", input: "1 c3\n").stdout)[1] == reply
-      hinted = run_command("--seed {seed} {option}", input: "try 1 c3\nhint\n").stdout
+      expect moves_told(transcript("--seed {seed} {option}", "1 c3\n"))[1] == reply
+      hinted = transcript("--seed {seed} {option}", "try 1 c3\nhint\n")
       expect moves_told(hinted)[1] == "Tried: {reply}"
     }
   })
@@ -92,25 +102,41 @@ test "a seed repeats a game, and games differ with other seeds or none" with sce
   with_tool(() => {
     var seeded = Set<Text>(), unseeded = Set<Text>()
     for seed in -5..5 {
-      output = run_command("--level easy --seed {seed}", input: "2 e3\n").stdout
-      expect moves_told(output)[1] == reply_to("2e3", :easy, seed)
+      output = transcript("--level easy --seed {seed}", "2 e3\n")
+      expect moves_told(output)[1] == choice_told(played("2e3"), :computer, :easy, seed)
       seeded.add(output)
-      unseeded.add(run_command("--level easy", input: "2 e3\n").stdout)
+      unseeded.add(transcript("--level easy", "2 e3\n"))
     }
 
     expect seeded.size > 1 and unseeded.size > 1
   })
 }
 
-test "help, look, quit and the end of input" with scenarios {
+test "quit and the end of input leave the game" with scenarios {
   with_tool(() => {
     expect replies("") == [farewell]
     expect replies("quit\n2 e3\n") == [farewell]
-    expect replies("help\n") == ["{help}\n", farewell]
-    expect transcript("", "look\n").count("the screen") == 2
-    expect replies([0xff, 0x1b, 0, '\r', '\n']) == ["{how_to_move}\n", farewell]
-    expect run_command("--level unfair").exit_code == 2
   })
+}
+
+test "help is printed when it's asked for" with scenarios {
+  with_tool(() => { expect replies("help\n") == ["{help}\n", farewell] })
+}
+
+test "look draws the pond again" with scenarios {
+  with_tool(() => {
+    expect transcript(easy_game, "look\n").count("the screen") == 2
+  })
+}
+
+test "bad bytes are just a line that isn't understood" with scenarios {
+  with_tool(() => {
+    expect replies([0xff, 0x1b, 0, '\r', '\n']) == ["{how_to_move}\n", farewell]
+  })
+}
+
+test "an unknown level is refused" with scenarios {
+  with_tool(() => { expect refusal_of("--level unfair").contains("--level") })
 }
 
 test "help explains each command" {
@@ -130,7 +156,7 @@ test "typing every move over and over plays a game to its end" with scenarios {
   round =
     ["1", "2", "3"].map(label => all_squares.map(to => "{label}{to.name()}\n").join("")).join("")
   with_tool(() => {
-    output = transcript(each("", "--second"), round.repeat(30))
+    output = transcript("{easy_game} {each("", "--second")}", round.repeat(30))
     expect output.lines().last()?.starts_with("Nobody can move, and the drums stop.") == true
   })
 }
@@ -153,7 +179,7 @@ test "it answers as it goes, in color only on a terminal that wants it" with sce
     plain.type_text("quit\r")
     expect plain.wait_for_exit(1s) == 0
     expect not plain.stdout().contains("\u{1b}")
-    expect not transcript("", "").contains("\u{1b}")
+    expect not transcript(easy_game).contains("\u{1b}")
   })
 }
 
@@ -166,17 +192,15 @@ test "the owner's sessions are played out to the letter" with scenarios {
   input = lines.filter(line => line.starts_with("> ")).map(line => copy line[2..]).join("")
   stdout = lines[1..].filter(line => not line.starts_with("> ")).join("")
   with_tool(() => {
-    run = run_command(lines[0].trim_prefix("$ rods ").trim(), input: input)
-    expect run.exit_code == 0 and run.stderr == ""
-    expect run.stdout == stdout
+    expect transcript(lines[0].trim_prefix("$ rods ").trim(), input) == stdout
   })
 }
 
 // sessions/negative_seed.txt has all that's printed for the plain lines.
 test "a line may end with CR LF, and the last needs no ending" with scenarios {
   with_tool(() => {
-    run = run_command("--seed -7", input: "2 f3\r\nf6\r\n2\u{a0}E3\r\n\r\n3 i5\r\n3 k3")
-    expect run == run_command("--seed -7", input: "2 f3\nf6\n2\u{a0}E3\n\n3 i5\n3 k3\n")
+    expect transcript("--seed -7", "2 f3\r\nf6\r\n2\u{a0}E3\r\n\r\n3 i5\r\n3 k3")
+      == transcript("--seed -7", "2 f3\nf6\n2\u{a0}E3\n\n3 i5\n3 k3\n")
   })
 }
 
@@ -216,8 +240,9 @@ test "quit changes nothing in a trial, however it began and however often it's t
   reminder = "This is a trial. Type drop to end it, and then quit to leave the game.\n{its_prompt}"
   opening = each("try e3", "hint")
   with_tool(() => {
-    expect transcript("", "{opening}\nq\nquit\nq\nkeep\n")
-      == transcript("", "{opening}\nkeep\n").replace(its_prompt, its_prompt + reminder.repeat(3))
+    expect transcript(easy_game, "{opening}\nq\nquit\nq\nkeep\n")
+      == transcript(easy_game, "{opening}\nkeep\n")
+        .replace(its_prompt, its_prompt + reminder.repeat(3))
   })
 }
 
@@ -225,7 +250,7 @@ test "only keep makes a tried move, and only one that still stands" with scenari
   with_tool(() => {
     expect replies("try e3\nc4\nkeep\n")[0].ends_with(replies("e3\n")[0])
     for ending in ["", "quit\n", "drop\n", "back\nkeep\n", "drop\nkeep\n", "drop\ntry\nkeep\n"] {
-      expect moves_told(transcript("", "try e3\n{ending}"))
+      expect moves_told(transcript(easy_game, "try e3\n{ending}"))
         == ["Tried: Your 2 glides from e1 to e3, and plants 2 squares."]
     }
   })
@@ -233,19 +258,16 @@ test "only keep makes a tried move, and only one that still stands" with scenari
 
 test "a hint for the player is the computer's choice in their place, each time" with scenarios {
   seed = each(0..5)
-  var rng = random.new(seed), pond = starting_pond()
-  choice = opponent.choose(pond, :human, :easy, edit rng) else panic("there's a move")
-  pond.play(choice)
-  told = narration.describe_move(starting_pond(), choice, pond)[0]
+  told = choice_told(starting_pond(), :human, :easy, seed)
   with_tool(() => {
-    output = run_command("--level easy --seed {seed}", input: "hint\nback\nhint\nkeep\n").stdout
+    output = transcript("--level easy --seed {seed}", "hint\nback\nhint\nkeep\n")
     expect moves_told(output)[..3] == ["Tried: {told}", "Tried: {told}", told]
   })
 }
 
 test "a hint is named just above the prompt, where a small window still shows it" with scenarios {
   with_tool(() => {
-    output = run_command("--seed 0", input: "try 1 c3\nhint\n").stdout
+    output = transcript("--seed 0", "try 1 c3\nhint\n")
     expect output.contains("\nThe hint was X f4.\nTrial after 2 moves.")
   })
 }
@@ -273,8 +295,8 @@ test "trials between the real moves don't change the game" (seed: u8, asides: [[
   }
 
   with_tool(() => {
-    expect real_moves(run_command("--level easy --seed {seed}", input: studied).stdout)
-      == moves_told(run_command("--level easy --seed {seed}", input: plain).stdout)
+    expect real_moves(transcript("--level easy --seed {seed}", studied))
+      == moves_told(transcript("--level easy --seed {seed}", plain))
   })
 }
 
@@ -292,17 +314,13 @@ test "a start that can't be used is refused with one line, and no game" with sce
       ("Xe2,2c2", "would make the rods of X and 2 cross or touch"),
       ("2c2,Xe2", "would make the rods of X and 2 cross or touch"),
     ] {
-      run = run_command("--start {list}")
-      expect run.exit_code == 2 and run.stdout == ""
-      expect run.stderr == "rods: --start {problem} (see --help)\n"
+      expect refusal_of("--start {list}") == "rods: --start {problem} (see --help)\n"
     }
   })
 }
 
 fn expect_advice_on_quotes(arguments: Str) {
-  run = run_command(arguments)
-  expect run.exit_code == 2 and run.stdout == ""
-  expect run.stderr
+  expect refusal_of(arguments)
     == "rods: a --start list with spaces needs quotes, as in --start '2e3, Xc4' (see --help)\n"
 }
 
@@ -326,24 +344,25 @@ test "wherever a list has spaces, the advice is given, and it works" (spaces: [B
       expect_advice_on_quotes("--start {list} {each("", "--second")}")
     }
 
-    expect transcript("--start '{list}'", "") == transcript("--start 2e3,Xc4", "")
+    expect transcript("{easy_game} --start '{list}'") == transcript("{easy_game} --start 2e3,Xc4")
   })
 }
 
 test "--help shows --start, and a second one adds to the first" with scenarios {
   with_tool(() => {
-    expect run_command("--help").stdout.contains("\n  --start LIST ")
-    expect transcript("--start 2e3 --start Xc4", "") == transcript("--start 2e3,Xc4", "")
+    expect transcript("--help").contains("\n  --start LIST ")
+    expect transcript("{easy_game} --start 2e3 --start Xc4")
+      == transcript("{easy_game} --start 2e3,Xc4")
   })
 }
 
 test "an opener with no move is passed over once, however long its rival plays on" with scenarios {
   with_tool(() => {
-    yours = transcript("--second --start 1j2,Xk2,2h1,Yi1,3j1", "1 i2\n")
+    yours = transcript("{easy_game} --second --start 1j2,Xk2,2h1,Yi1,3j1", "1 i2\n")
     expect yours.lines()[3] == narration.describe_pass(:computer)
     expect yours.count("has no move") == 1 and moves_told(yours).size == 1
 
-    its = transcript("--start Xb1,2a2,Yb2,3a3,Zb3", "")
+    its = transcript("{easy_game} --start Xb1,2a2,Yb2,3a3,Zb3")
     expect its.lines()[3] == narration.describe_pass(:human)
     expect its.count("have no move") == 1 and moves_told(its).size > 1
   })
@@ -351,7 +370,7 @@ test "an opener with no move is passed over once, however long its rival plays o
 
 test "a stuck side that shouldn't open isn't passed over until its turn comes" with scenarios {
   with_tool(() => {
-    output = transcript("--start 1j2,Xk2,2h1,Yi1,3j1", "1 i2\n")
+    output = transcript("{easy_game} --start 1j2,Xk2,2h1,Yi1,3j1", "1 i2\n")
     expect output.count("has no move") == 1
     expect output.contains("and plants 1 square.\n{narration.describe_pass(:computer)}\n")
   })
