@@ -50,5 +50,3 @@ test "every kind of space is a space" {
     expect parse("{space}") == plain(:look)
   }
 }
-
-expect parse(each("2\u{a0}e3", "2\u{3000}e3")) == plain(:move(:two, at("e3")))

@@ -1,5 +1,5 @@
 import ./geometry { square_count }
-import ./helpers { move, placed }
+import ./helpers { drawn_moves, move, placed }
 import ./start { starting_pond }
 
 test "the sides take turns" {
@@ -22,10 +22,9 @@ test "any game ends, and a side only moves twice if its rival is stuck" (
   choices: [u8; 60],
 ) {
   var game = Game.new(first, starting_pond())
-  for choice in choices {
-    side = game.position.turn else break
-    moves = game.position.pond.moves(side)
-    game.play(moves[Int(choice) % moves.size])
+  for next in drawn_moves(choices, first) {
+    side = next.farmer.side
+    game.play(next)
     expect (game.position.turn == side.rival())
       == not game.position.pond.moves(side.rival()).is_empty()
   }

@@ -1,4 +1,4 @@
-import ./helpers { move, played }
+import ./helpers { drawn_moves, move, played, ponds_along }
 import ./start { starting_pond }
 
 fn narrate(earlier: Str, last: Str) -> List<Text> {
@@ -38,13 +38,10 @@ test "one move can change the standing of farmers on both sides" {
 test "in a whole game, each change of standing is told once, and nothing else is" (
   choices: [u8; 60],
 ) {
-  var pond = starting_pond()
-  for choice in choices {
-    moves = pond.moves(:human) + pond.moves(:computer)
-    if moves.is_empty() { break }
-    before = copy pond
-    next = moves[Int(choice) % moves.size]
-    pond.play(next)
+  moves = drawn_moves(choices)
+  ponds = ponds_along(moves)
+  for at, next in moves {
+    (before, pond) = (ponds[at], ponds[at + 1])
     changed = Farmer.all.filter(farmer => pond.standing(farmer) != before.standing(farmer))
     expect describe_move(before, next, pond)[1..] == changed.map(farmer => {
       owner = if farmer is :one | :two | :three { "Your" } else { "The computer's" }

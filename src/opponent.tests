@@ -1,5 +1,5 @@
 import ./game { Game }
-import ./helpers { move, played, wander }
+import ./helpers { all_moves, drawn_moves, move, played, ponds_along, wander }
 import ./start { starting_pond }
 
 // Minimax with nothing skipped.
@@ -42,13 +42,9 @@ test "easy looks one move ahead" (length: Length, seed: u8, side: Side) {
 test "hard looks six moves ahead" {
   set_time_limit(120s)
   seed = each(0..40)
-  var rng = random.new(seed), pond = starting_pond()
-  loop {
-    moves = pond.moves(:human) + pond.moves(:computer)
-    if moves.size <= 10 { break }
-    pond.play(moves[rng.below(moves.size)])
-  }
-
+  var rng = random.new(seed)
+  ponds = ponds_along(drawn_moves(rng.bytes(60)))
+  pond = ponds.first_where(each => all_moves(each).size <= 10) else panic("every game ends")
   expect_near_best(pond, :computer, :hard, 6, edit rng)
 }
 

@@ -39,9 +39,9 @@ test "each square is marked with its puppet, its rice, or just the farmers that 
     }
 
     for farmer in Farmer.all {
-      var trial = copy pond
+      var scratch = copy pond
       is_playable = {
-        trial.play(Move { farmer, to: square })
+        scratch.play(Move { farmer, to: square })
         true
       } catch _ {
         false

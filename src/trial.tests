@@ -1,5 +1,5 @@
 import ./game { Game, OutOfTurn }
-import ./helpers { move }
+import ./helpers { drawn_moves, move }
 import ./pond { Side }
 import ./start { starting_pond }
 
@@ -54,15 +54,13 @@ test "a trial goes as a real game does to its end, and can be taken back all the
   var game = Game.new(first, starting_pond())
   var trial = Trial.new(game.position, any_rng)
   var earlier = List<Trial>()
-  for choice in choices {
-    side = game.position.turn else break
-    moves = game.position.pond.moves(side)
-    next = moves[Int(choice) % moves.size]
+  for at, next in drawn_moves(choices, first) {
+    rng = random.new(choices[at])
     earlier.push(trial)
     game.play(next)
-    trial.add_step(next, random.new(choice))
+    trial.add_step(next, rng)
     expect trial.position() == game.position
-    expect next_number(trial.rng()) == next_number(random.new(choice))
+    expect next_number(trial.rng()) == next_number(rng)
   }
 
   for was in earlier.reversed() {
