@@ -2,40 +2,34 @@
 """Tries whole games in the built program, with hints for the computer, and then really makes the
 player's moves. The computer has to answer as the hints showed.
 """
-import os
 import random
 import re
-import subprocess
 
-HUMAN, COMPUTER = "123", "XYZ"
-TOLD_MOVE = re.compile(r"(\w) glides from \w\d to (\w\d)")
+from program import COMPUTER, HUMAN, Program, game_arguments, player_input, told_moves
+
 REACH = re.compile(r"(\w). at \w\d can reach (.*)")
 
 
-class Session:
-    def __init__(self, arguments, rng):
-        self.process = subprocess.Popen([os.environ["PROGRAM"], *arguments], encoding="utf-8",
-                                        stdin=subprocess.PIPE, stdout=subprocess.PIPE)
-        self.rng = rng
-        self.read_to_prompt()
+class Trial:
+    """A trial that knows nothing of the rules, and goes by what the program shows."""
 
-    def read_to_prompt(self):
-        self.screen = ""
-        while not self.screen.endswith("?\n"):
-            line = self.process.stdout.readline()
-            assert line, "the output ended early"
-            self.screen += line
-        self.due = HUMAN if "Your move" in line else COMPUTER if "computer's move" in line else None
+    def __init__(self, program, rng):
+        self.program, self.rng = program, rng
+        program.read_to_prompt()
+        self.enter("try")
 
-    def type(self, line):
-        print(line, file=self.process.stdin, flush=True)
-        self.read_to_prompt()
+    def enter(self, line):
+        self.program.type(line)
+        *shown, prompt = self.program.read_to_prompt()
+        self.screen = "\n".join(shown)
+        self.due = (HUMAN if "Your move" in prompt
+                    else COMPUTER if "computer's move" in prompt else None)
 
     def try_move(self, is_hint):
         moves = [farmer + to for farmer, squares in REACH.findall(self.screen)
                  for to in squares.split() if farmer in self.due]
-        self.type("hint" if is_hint else self.rng.choice(moves))
-        [move] = TOLD_MOVE.findall(self.screen)
+        self.enter("hint" if is_hint else self.rng.choice(moves))
+        [move] = told_moves(self.screen)
         return move
 
     def stray(self):
@@ -43,25 +37,23 @@ class Session:
         if self.due and self.rng.random() < 0.3:
             self.try_move(is_hint=self.rng.random() < 0.5)
             self.stray()
-            self.type("back")
+            self.enter("back")
 
 
 def foresee_game(arguments):
     """Returns the game's moves, from the player's first."""
-    rng, tried = random.Random(" ".join(arguments)), []
-    session = Session(arguments, rng)
-    session.type("try")
-    while session.due:
-        session.stray()
-        tried.append(session.try_move(is_hint=session.due == COMPUTER or rng.random() < 0.3))
+    program, rng, tried = Program(arguments), random.Random(" ".join(arguments)), []
+    trial = Trial(program, rng)
+    while trial.due:
+        trial.stray()
+        tried.append(trial.try_move(is_hint=trial.due == COMPUTER or rng.random() < 0.3))
 
-    typed = "".join(f"{farmer} {to}\n" for farmer, to in tried if farmer in HUMAN)
-    played = TOLD_MOVE.findall(session.process.communicate("drop\n" + typed)[0])
+    played = told_moves(program.finish("drop\n" + player_input(tried)))
     assert played == tried, f"with {arguments}, the hints showed {tried}, but it went {played}"
     return played
 
 
-games = [foresee_game(["--level", level, "--seed", str(seed)] + ["--second"] * (seed % 2))
+games = [foresee_game(game_arguments(level, seed))
          for level, game_count in [("easy", 30), ("normal", 20), ("hard", 1)]
          for seed in range(game_count)]
 

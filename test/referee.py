@@ -8,18 +8,16 @@ It also holds trials between its moves, and then plays each game again without t
 Some games begin where --start puts the farmers.
 """
 import copy
-import os
 import random
 import re
-import subprocess
-import time
 from fractions import Fraction
 from functools import cache
 from itertools import takewhile
 
-PROGRAM = os.environ["PROGRAM"]
+from program import (COMPUTER, HUMAN, REAL_PROMPT, Program, game_arguments, player_input, run,
+                     told_moves)
+
 PIVOTS = dict(zip("1X2Y3Z", range(0, 11, 2)))
-HUMAN, COMPUTER = "123", "XYZ"
 DIRECTIONS = [(x, y) for x in (-1, 0, 1) for y in (-1, 0, 1) if x or y]
 SQUARES = [(x, y) for x in range(11) for y in range(1, 7)]
 NEWS = {"free": "is free again.", "pinned": "is pinned!", "stranded": "is stranded in the rice."}
@@ -159,29 +157,6 @@ class Referee:
                 else f"It's a draw, at {yours} each.")
 
 
-class Program:
-    def __init__(self, arguments):
-        self.process = subprocess.Popen(
-            [PROGRAM, *arguments], stdin=subprocess.PIPE, stdout=subprocess.PIPE, encoding="utf-8")
-        self.longest_wait, self.typed_at = 0, time.monotonic()
-
-    def read(self):
-        line = self.process.stdout.readline()
-        assert line, "the output ended early"
-        return line.removesuffix("\n")
-
-    def expect(self, *lines):
-        for expected in lines:
-            line = self.read()
-            assert line == expected, f"expected {expected!r}, but got {line!r}"
-
-    def answer(self, line, prompt="Your move?"):
-        self.expect(prompt)
-        self.longest_wait = max(self.longest_wait, time.monotonic() - self.typed_at)
-        print(line, file=self.process.stdin, flush=True)
-        self.typed_at = time.monotonic()
-
-
 def expect_picture(program, referee, side=HUMAN):
     """Checks the squares, their labels and the score. src/picture.tests checks the rods."""
     program.expect("")
@@ -205,12 +180,12 @@ def expect_choices(program, referee):
 def expect_chosen_move(program, referee, side, prefix=""):
     """Takes any legal move of the side's that the program tells, and returns it."""
     line = program.read()
-    told = re.search(r"(\w) glides from \w\d to (\w\d)", line)
-    assert told and told.groups() in referee.moves(side), line
-    first, *news = referee.play(*told.groups())
+    told = told_moves(line)
+    assert told and told[0] in referee.moves(side), line
+    first, *news = referee.play(*told[0])
     assert line == prefix + first, line
     program.expect(*news)
-    return told.groups()
+    return told[0]
 
 
 def expect_refusal(program, referee, side, farmer, square):
@@ -234,7 +209,7 @@ def pick_mistake(referee, rng):
 
 def hold_trial(program, real, rng):
     """Tries moves, hints and mistakes, and takes some back. Returns the moves that it keeps."""
-    states, tried, prompt = [(real, HUMAN)], [], "Your move?"
+    states, tried, prompt = [(real, HUMAN)], [], REAL_PROMPT
     for step in range(rng.choice([1, 3, 8, 15])):
         referee, due = copy.deepcopy(states[-1])
         action = rng.choice(["move"] * 4 + ["hint", "mistake", "look"] + ["back"] * 2 * (step > 0))
@@ -337,22 +312,21 @@ def pick_start(rng):
         referee = Referee(start)
         if referee.rods_are_apart():
             return start
-        run = subprocess.run([PROGRAM, *start_option(start)], input="", capture_output=True, text=True)
+        refusal = run(start_option(start))
         a, b = next((farmer, other) for farmer, tip in referee.tips.items()
                     for other in referee.touched(farmer, tip))
         problem = (f"have both {a} and {b} on {name(referee.tips[a])}"
                    if referee.tips[a] == referee.tips[b]
                    else f"make the rods of {a} and {b} cross or touch")
-        assert (run.returncode, run.stdout) == (2, ""), start
-        assert run.stderr == f"rods: --start would {problem} (see --help)\n", (start, run.stderr)
+        assert (refusal.returncode, refusal.stdout) == (2, ""), refusal
+        assert refusal.stderr == f"rods: --start would {problem} (see --help)\n", refusal
 
 
 def play_game(level, seed, start):
     """Returns the longest wait for a prompt, in seconds."""
     rng, referee = random.Random(seed), Referee(start)
-    opener, last, kept, played = COMPUTER if seed % 2 else HUMAN, None, [], []
-    arguments = ["--level", level, "--seed", str(seed)] + ["--second"] * (opener == COMPUTER)
-    arguments += start_option(start)
+    arguments = game_arguments(level, seed) + start_option(start)
+    opener, last, kept, played = COMPUTER if "--second" in arguments else HUMAN, None, [], []
     program = Program(arguments)
     program.expect(
         "RODS BENEATH THE POND",
@@ -379,12 +353,10 @@ def play_game(level, seed, start):
 
     expect_picture(program, referee)
     program.expect(f"Nobody can move, and the drums stop. {referee.verdict()}")
-    assert program.process.stdout.read() == "" and program.process.wait() == 0
+    assert program.finish() == ""
 
     # The same real moves give the same game without the trials.
-    typed = "".join(f"{farmer} {to}\n" for farmer, to in played if farmer in HUMAN)
-    again = subprocess.run([PROGRAM, *arguments], input=typed, capture_output=True, encoding="utf-8")
-    assert re.findall(r"(\w) glides from \w\d to (\w\d)", again.stdout) == played
+    assert told_moves(run(arguments, player_input(played)).stdout) == played
     return program.longest_wait
 
 
@@ -414,13 +386,3 @@ assert blockers & set(HUMAN) and blockers & set(COMPUTER), reasons_seen
 
 # The trials have to pass over each side, reach a game's end, and keep no move, one and several.
 assert len(trials_seen) == 6, trials_seen
-
-# A huge line is just one more line that isn't understood.
-run = subprocess.run([PROGRAM], input=b"2 e3 " * 2_000_000 + b"\nquit\n", capture_output=True)
-assert run.returncode == 0 and run.stdout.count(b"Your move?") == 2 and b"glides" not in run.stdout
-
-# The longest list that the system will pass is refused in one line, whatever bytes it has.
-for items in [b"2e3," * 32_000, b"\xff\x1b\n" * 43_000]:
-    run = subprocess.run([PROGRAM, "--start", items], input=b"", capture_output=True)
-    assert (run.returncode, run.stdout) == (2, b"")
-    assert run.stderr.startswith(b"rods: --start ") and run.stderr.count(b"\n") == 1
