@@ -23,6 +23,9 @@ SQUARES = [(x, y) for x in range(11) for y in range(1, 7)]
 NEWS = {"free": "is free again.", "pinned": "is pinned!", "stranded": "is stranded in the rice."}
 PASSES = {HUMAN: "You have no move, so the computer plays on until you do.",
           COMPUTER: "The computer has no move, so you play on until it does."}
+TRIAL_QUESTIONS = {HUMAN: "Your move, or hint, back, keep or drop?",
+                   COMPUTER: "The computer's move, or hint, back, keep or drop?",
+                   None: "Nobody can move. Back, keep or drop?"}
 HOW_TO_MOVE = "Type a farmer and a square, as in 2 e3, or else try 2 e3, look, help or quit."
 
 changes_seen, reasons_seen, trials_seen = set(), set(), set()
@@ -207,62 +210,106 @@ def pick_mistake(referee, rng):
     return farmer, rng.choice(barred if barred and rng.random() < 0.5 else SQUARES)
 
 
+class Trial:
+    """Has a method for each kind of command, which types it and checks all that's printed.
+    A `prefix` is "try " or nothing."""
+
+    def __init__(self, program, real):
+        self.program, self.has_begun = program, False
+        self.referee, self.due = real, HUMAN
+        self.history = []  # Each tried move, with the referee and the due side from before it.
+
+    def answer(self, line):
+        count = len(self.history)
+        prompt = f"Trial after {count} move{'s' * (count != 1)}. {TRIAL_QUESTIONS[self.due]}"
+        self.program.answer(line, prompt if self.has_begun else REAL_PROMPT)
+        self.has_begun = True
+
+    def expect_pond(self):
+        expect_picture(self.program, self.referee, self.due or HUMAN)
+        self.program.expect(*map(self.referee.describe_reach, HUMAN + COMPUTER))
+
+    def advance(self, move, after):
+        """`after` is a referee that has made the move."""
+        due = after.due_after(self.due)
+        if due == self.due:
+            trials_seen.add(f"{due} moves again")
+        self.history.append((move, self.referee, self.due))
+        self.referee, self.due = after, due
+        self.expect_pond()
+
+    def look(self, prefix):
+        self.answer(prefix or "look")
+        self.expect_pond()
+
+    def back(self):
+        self.answer("back")
+        if self.history:
+            _, self.referee, self.due = self.history.pop()
+            self.expect_pond()
+        else:
+            self.program.expect("There's nothing to take back.")
+
+    def move(self, line, move):
+        self.answer(line)
+        after = copy.deepcopy(self.referee)
+        first, *news = after.play(*move)
+        self.program.expect("Tried: " + first, *news)
+        self.advance(move, after)
+
+    def hint(self):
+        self.answer("hint")
+        after = copy.deepcopy(self.referee)
+        move = expect_chosen_move(self.program, after, self.due, "Tried: ")
+        self.advance(move, after)
+        self.program.expect(f"The hint was {' '.join(move)}.")
+
+    def mistake(self, prefix, farmer, square):
+        self.answer(f"{prefix}{farmer} {name(square)}")
+        expect_refusal(self.program, self.referee, self.due, farmer, square)
+
+    def move_after_the_end(self, line):
+        """Nothing is printed but the next prompt."""
+        self.answer(line)
+        trials_seen.add("nobody can move")
+
+    def end(self, ending):
+        """Returns the moves that are kept."""
+        self.answer(ending)
+        tried = [move for move, _, _ in self.history]
+        kept = list(takewhile(lambda move: move[0] in HUMAN, tried)) if ending == "keep" else []
+        trials_seen.add("several kept" if len(kept) > 1 else "one kept" if kept else "none kept")
+        return kept
+
+
+def give_random_command(trial, step, rng):
+    """The command at step 0 has to be one that begins a trial."""
+    action = rng.choice(["move"] * 4 + ["hint", "mistake", "look"] + ["back"] * 2 * (step > 0))
+    prefix = "try " if step == 0 else rng.choice(["", "try "])
+    farmer, square = pick_mistake(trial.referee, rng)
+    moves = trial.referee.moves(trial.due) if trial.due else []
+    if action == "look":
+        trial.look(prefix)
+    elif action == "back":
+        trial.back()
+    elif not moves:
+        trial.move_after_the_end("hint" if action == "hint" else farmer + name(square))
+    elif action == "hint":
+        trial.hint()
+    elif action == "mistake" and (farmer, name(square)) not in moves:
+        trial.mistake(prefix, farmer, square)
+    else:
+        move = rng.choice(moves)
+        is_alone = [to for _, to in moves].count(move[1]) == 1
+        trial.move(prefix + (move[1] if is_alone and step % 2 else " ".join(move)), move)
+
+
 def hold_trial(program, real, rng):
     """Tries moves, hints and mistakes, and takes some back. Returns the moves that it keeps."""
-    states, tried, prompt = [(real, HUMAN)], [], REAL_PROMPT
+    trial = Trial(program, real)
     for step in range(rng.choice([1, 3, 8, 15])):
-        referee, due = copy.deepcopy(states[-1])
-        action = rng.choice(["move"] * 4 + ["hint", "mistake", "look"] + ["back"] * 2 * (step > 0))
-        prefix = "try " if step == 0 else rng.choice(["", "try "])
-        wrong = pick_mistake(referee, rng)
-        move, is_shown = None, False
-        if action == "look":
-            program.answer(prefix or "look", prompt)
-            is_shown = True
-        elif action == "back":
-            program.answer("back", prompt)
-            if tried:
-                del states[-1], tried[-1]
-                is_shown = True
-            else:
-                program.expect("There's nothing to take back.")
-        elif due is None:
-            program.answer("hint" if action == "hint" else wrong[0] + name(wrong[1]), prompt)
-            trials_seen.add("nobody can move")
-        elif action == "hint":
-            program.answer("hint", prompt)
-            move = expect_chosen_move(program, referee, due, "Tried: ")
-        elif action == "mistake" and (wrong[0], name(wrong[1])) not in referee.moves(due):
-            program.answer(f"{prefix}{wrong[0]} {name(wrong[1])}", prompt)
-            expect_refusal(program, referee, due, *wrong)
-        else:
-            move = rng.choice(referee.moves(due))
-            is_alone = [to for _, to in referee.moves(due)].count(move[1]) == 1
-            program.answer(prefix + (move[1] if is_alone and step % 2 else " ".join(move)), prompt)
-            first, *news = referee.play(*move)
-            program.expect("Tried: " + first, *news)
-
-        if move:
-            states.append((referee, referee.due_after(due)))
-            tried.append(move)
-            if states[-1][1] == due:
-                trials_seen.add(f"{due} moves again")
-        referee, due = states[-1]
-        if move or is_shown:
-            expect_picture(program, referee, due or HUMAN)
-            program.expect(*map(referee.describe_reach, HUMAN + COMPUTER))
-        if move and action == "hint":
-            program.expect(f"The hint was {' '.join(move)}.")
-        prompt = f"Trial after {len(tried)} move{'s' * (len(tried) != 1)}. " + {
-            HUMAN: "Your move, or hint, back, keep or drop?",
-            COMPUTER: "The computer's move, or hint, back, keep or drop?",
-            None: "Nobody can move. Back, keep or drop?"}[due]
-
-    ending = rng.choice(["keep", "drop"])
-    program.answer(ending, prompt)
-    kept = list(takewhile(lambda move: ending == "keep" and move[0] in HUMAN, tried))
-    trials_seen.add(f"{min(len(kept), 2)} kept")
-    return kept
+        give_random_command(trial, step, rng)
+    return trial.end(rng.choice(["keep", "drop"]))
 
 
 def take_human_turn(program, referee, rng):
