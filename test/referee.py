@@ -28,6 +28,7 @@ TRIAL_QUESTIONS = {HUMAN: "Your move, or hint, back, keep or drop?",
                    None: "Nobody can move. Back, keep or drop?"}
 HOW_TO_MOVE = "Type a farmer and a square, as in 2 e3, or else try 2 e3, look, help or quit."
 
+# What the games have shown so far, for check_coverage.
 changes_seen, reasons_seen, trials_seen = set(), set(), set()
 
 
@@ -41,6 +42,10 @@ def title(farmer):
 
 def puppet(farmer):
     return f"({farmer})" if farmer in HUMAN else f"[{farmer}]"
+
+
+def side_of(farmer):
+    return HUMAN if farmer in HUMAN else COMPUTER
 
 
 def rival_of(side):
@@ -136,7 +141,7 @@ class Referee:
         changed = [each for each in PIVOTS if self.standings[each] != before[each]]
         assert all(before[each] != "stranded" for each in changed)
         changes_seen.update(
-            (each in HUMAN, before[each], self.standings[each]) for each in changed)
+            (side_of(each), before[each], self.standings[each]) for each in changed)
         planted = "1 square" if len(bare) == 1 else f"{len(bare)} squares"
         return [f"{title(farmer)} glides from {name(start)} to {to}, and plants {planted}.",
                 *(f"  {title(each)} {NEWS[self.standings[each]]}" for each in changed)]
@@ -407,29 +412,52 @@ def play_game(level, seed, start):
     return program.longest_wait
 
 
-for level, game_count in [("easy", 20), ("normal", 10), ("hard", 2)]:
-    wait = max(play_game(level, seed, {}) for seed in range(game_count))
-    print(f"{level}: {game_count} games, and the longest wait was {wait:.2f} s")
+def play_usual_starts():
+    for level, game_count in [("easy", 20), ("normal", 10), ("hard", 2)]:
+        wait = max(play_game(level, seed, {}) for seed in range(game_count))
+        print(f"{level}: {game_count} games, and the longest wait was {wait:.2f} s")
 
-for level, game_count in [("easy", 10), ("normal", 4), ("hard", 2)]:
-    wait = max(play_game(level, seed, pick_start(random.Random(f"{level} {seed}")))
-               for seed in range(game_count))
-    print(f"{level}: {game_count} games with --start, and the longest wait was {wait:.2f} s")
 
-# Few starts leave a side with no move. Here's one for each side, which either side may open.
-for stuck, start in [(HUMAN, {"X": (1, 1), "2": (0, 2), "Y": (1, 2), "3": (0, 3), "Z": (1, 3)}),
-                     (COMPUTER, {"1": (9, 2), "X": (10, 2), "2": (7, 1), "Y": (8, 1), "3": (9, 1)})]:
-    assert not Referee(start).moves(stuck)
-    for seed in range(2):
-        play_game("easy", seed, start)
+def play_random_starts():
+    for level, game_count in [("easy", 10), ("normal", 4), ("hard", 2)]:
+        wait = max(play_game(level, seed, pick_start(random.Random(f"{level} {seed}")))
+                   for seed in range(game_count))
+        print(f"{level}: {game_count} games with --start, and the longest wait was {wait:.2f} s")
 
-# The games have to show all four changes of standing, on both sides.
-assert len(changes_seen) == 8, changes_seen
 
-# They also have to show each reason for a refusal, with both limits and rods of both sides.
-blockers = {why.split()[3] for why in reasons_seen if why.startswith("the rod of")}
-assert len(reasons_seen) - len(blockers) == 4, reasons_seen
-assert blockers & set(HUMAN) and blockers & set(COMPUTER), reasons_seen
+def play_stuck_starts():
+    """Few starts leave a side with no move. Here's one for each side, which either side may open."""
+    starts = {HUMAN: {"X": (1, 1), "2": (0, 2), "Y": (1, 2), "3": (0, 3), "Z": (1, 3)},
+              COMPUTER: {"1": (9, 2), "X": (10, 2), "2": (7, 1), "Y": (8, 1), "3": (9, 1)}}
+    for stuck, start in starts.items():
+        assert not Referee(start).moves(stuck)
+        for seed in range(2):
+            play_game("easy", seed, start)
 
-# The trials have to pass over each side, reach a game's end, and keep no move, one and several.
-assert len(trials_seen) == 6, trials_seen
+
+def expect_seen(seen, expected):
+    assert seen == expected, f"never seen: {expected - seen}, and not expected: {seen - expected}"
+
+
+def check_coverage():
+    """The games are random, so this checks that they came upon each of the rarer things."""
+    changes = [("free", "pinned"), ("pinned", "free"), ("free", "stranded"), ("pinned", "stranded")]
+    expect_seen(changes_seen, {(side, *change) for side in (HUMAN, COMPUTER) for change in changes})
+
+    blockers = {why.split()[3] for why in reasons_seen if why.startswith("the rod of")}
+    for side in HUMAN, COMPUTER:
+        assert blockers & set(side), f"no move was refused for a rod of {side}"
+    expect_seen({why for why in reasons_seen if not why.startswith("the rod of")},
+                {"it's already planted",
+                 "farmers glide along a row, a column or a diagonal",
+                 "this move can be at most 2 squares long",
+                 "this move can be at most 3 squares long"})
+
+    expect_seen(trials_seen, {f"{HUMAN} moves again", f"{COMPUTER} moves again", "nobody can move",
+                              "none kept", "one kept", "several kept"})
+
+
+play_usual_starts()
+play_random_starts()
+play_stuck_starts()
+check_coverage()
