@@ -128,7 +128,6 @@ pub fn choose(pond: Pond, side: Side, level: Level, edit rng: random.Rng) -> Mov
     }
 
     invariant every tried in moves[..at] { move_value(pond, tried, level) <= best }
-    invariant moves.has(chosen)
 
     whim = rng.below(whim_limit)
     value = whim

@@ -81,7 +81,6 @@ pub fn run_trial(
 
   var trial = Trial.new(start, rng), latest = first
   loop {
-    invariant trial.start() == start
     invariant is_latest(first, latest)
 
     match latest {

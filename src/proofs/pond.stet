@@ -36,8 +36,9 @@ pub proof fn stranded_for_good(before: Pond, move: Move, after: Pond) {
   prove every farmer: Farmer {
     if is_stranded(before, farmer) { farmer != move.farmer and is_stranded(after, farmer) }
   } by {
-    // It isn't the opening, where nobody is stranded, so the limit doesn't change.
     if before.is_opening { nobody_starts_stranded(before, farmer) }
+
+    // So it isn't the opening, and the move doesn't change the limit.
     prove not before.is_opening
   }
 }
