@@ -38,6 +38,8 @@ fn try_typed_move(edit trial: Trial, named: Farmer?, to: Square) {
 }
 
 fn try_hint(edit trial: Trial, level: Level) {
+  claim Trial.play_hint.calls.size == 1
+
   pond = trial.position().pond
   move = trial.play_hint(level) else return
   show_tried_move(pond, move, trial.position())
