@@ -48,10 +48,12 @@
   farmers on one square, or two rods that cross or touch, the refusal names the first such pair in the
   screen's order.
 - An empty item, as after a comma at the end, is refused. So is a farmer named twice for the same square.
+- If the side that should have opened is passed over, its rival's first move is the short one.
 
 ### Trials
-- `try` alone shows the trial that it begins. `try 2 e3`, `try e3` and `hint` go straight to the move.
-  `try 2 e9` and `try hint` get the line on how to move, and no picture.
+- `try` alone shows the trial that it begins. `try 2 e3`, `try e3` and `hint` go straight to the move,
+  and the trial stays begun if that's refused. `try 2 e9` and `try hint` get the line on how to move,
+  and no picture.
 - Within a trial, `try` before a move changes nothing, and alone it's `look`.
 - A tried move is announced as usual, with `Tried: ` before its first line.
 - After each tried move, move taken back and `look`, the trial's pond is drawn with the due side's
